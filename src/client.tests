@@ -1,0 +1,33 @@
+// A client for the tests that run the real main on a simulated network and clock. Each `bench` is
+// the name of a connection, which stays open.
+import json
+import server/scenarios { write_bytes }
+import ./main
+
+pub fn with_server(scenario: fn()) {
+  scenarios.run(main.main, settings: ["--listen", "127.0.0.1:8090"], scenario)
+}
+
+// Sends text, and returns what arrives within a second.
+pub fn send(bench: Str, text: Str) -> Text { write_bytes(bench, text, 1s).bytes().utf8_lossy() }
+
+// Builds a request's line. `fields` is the rest of its JSON, with ' in place of ".
+pub fn request(id: Int, op: Str, fields: Str) -> Text {
+  "\{'id':{id},'op':'{op}',{fields}}\n".replace("'", "\"")
+}
+
+// Returns a reply's result as JSON, or its error's code.
+pub fn outcome(line: Str) -> Text {
+  reply = json.parse(line) catch _ { panic("this isn't a reply: {line}") }
+  reply.at("error").at("code").as_text() else reply.at("result").json()
+}
+
+pub fn call(bench: Str, op: Str, fields: Str) -> Text {
+  outcome(send(bench, request(0, op, fields)))
+}
+
+// Makes a call that has to return a handle.
+pub fn create(bench: Str, op: Str, fields: Str) -> Int {
+  reply = call(bench, op, fields)
+  (json.parse(reply).at("handle").int()) catch _ { panic("{op} was refused: {reply}") }
+}

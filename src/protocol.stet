@@ -1,0 +1,44 @@
+// The wire format, which is one JSON object on each line.
+import format { Flat }
+import json { Json }
+import ./handles { Handle }
+import ./refusal { Refusal }
+
+// The client chooses this, and the reply repeats it.
+pub type RequestId = distinct Int
+pub RequestId is Json
+
+pub data Request is Json { id: RequestId, call: Flat<Call> }
+
+pub type Call = measure(Measure) | release(OneHandle)
+
+pub Call is Json { tag = :member("op") }
+
+pub data Measure { value: F64, uncertainty: F64 }
+pub data OneHandle is Json { handle: Handle }
+
+// The result of a call that has nothing to return.
+pub data Done is Json {}
+
+// It's strict so that a misspelled field is refused, and doesn't silently take its default.
+pub fn parse(line: [u8]) -> Request { json.decode_strict<Request>(line, accepts_non_finite: false) }
+
+data Addressed is Json { id: RequestId }
+
+// Finds the id of a request that may be wrong in other ways.
+pub fn find_id(line: [u8]) -> RequestId? { json.try_decode<Addressed>(try line.utf8())?.id }
+
+data Problem is Json { code: Text, message: Text }
+
+pub fn success<T: Json>(id: RequestId, value: T) -> Text {
+  json.object().put("id", id).put("result", value).finish() + "\n"
+}
+
+pub fn refusal(id: RequestId, reason: Refusal) -> Text { failure(id, reason.name, reason.message) }
+
+data Failure is Json { id: RequestId?, error: Problem }
+
+// A failure without an id is about the whole connection, and is its last line.
+pub fn failure(id: RequestId?, code: Str, message: Str) -> Text {
+  json.encode(Failure { id, error: Problem { code, message } }) + "\n"
+}

@@ -1,0 +1,47 @@
+// Handles one connection: it reads each request, and sends the replies.
+import net
+import tasks
+import server/listener
+import ./bench { Bench }
+import ./calls
+import ./protocol
+
+const max_line_size = 4096
+
+pub const options: listener.Options = listener.Options {
+  // A bench may be silent for hours while a weight settles, and would lose its handles if it were
+  // dropped. TCP keepalive drops one that's gone.
+  idle_timeout: forever,
+  read_timeout: 60s,
+  shutdown_timeout: 4s,
+  limits: tasks.Limits { cpu: :per_slice(10s), memory: 64 << 20 },
+}
+
+pub fn handle_connection(edit connection: listener.Connection) {
+  var bench = Bench.new()
+  loop {
+    connection.mark_idle()  // A shutdown doesn't wait for a connection that is between requests.
+    line = connection.read_line(max_line_size)
+    request = protocol.parse(line) catch problem {
+      id = protocol.find_id(line)
+      connection.send(protocol.failure(id, "bad_request", "{problem}"))
+      if id is none { return }  // The client may be speaking some other protocol.
+      continue
+    }
+
+    connection.send(calls.answer(edit bench, request))
+  }
+}
+
+// The listener calls this whenever a connection ends, unless handle_connection returned normally.
+pub fn send_goodbye(socket: net.Conn, reason: listener.EndReason) {
+  goodbye = match reason {
+    :full => protocol.failure(none, "server_full", "there's no room for this connection")
+    :draining => protocol.failure(none, "shutting_down", "the server is stopping")
+    :idle => protocol.failure(none, "timed_out", "the rest of the line didn't arrive")
+    :too_long => protocol.failure(none, "line_too_long", "the limit is {max_line_size} bytes")
+    :stopped(_) | :closed | :aborted => return
+  }
+
+  _ = Net.write(socket, goodbye)
+}
