@@ -15,6 +15,10 @@ pub fn Bench.hold(edit self, handle: Handle, take quantity: Frozen<Quantity>) {
 
 pub fn Bench.holds(self, handle: Handle) -> Bool { @held.has(handle) }
 
+pub fn Bench.get(self, handle: Handle) -> Frozen<Quantity> {
+  @held.get(handle) else fail Refusal.unknown_handle
+}
+
 pub fn Bench.release(edit self, handle: Handle) {
   _ = @held.swap_remove(handle) else fail Refusal.unknown_handle
 }

@@ -1,9 +1,11 @@
 // Carries out requests. Nothing here waits.
 import ./bench { Bench }
+import ./estimate
 import ./handles { Handle, Handles }
 import ./protocol { Done, OneHandle, Request, success }
 import ./quantity { Quantity }
 import ./refusal { Refusal }
+import ./steps { Source }
 
 // Returns the lines to send.
 pub fn answer(edit bench: Bench, request: Request) -> Text {
@@ -13,8 +15,8 @@ pub fn answer(edit bench: Bench, request: Request) -> Text {
 fn run(edit bench: Bench, request: Request) -> Text {
   id = request.id
   match request.call.value {
-    :measure(call) =>
-      success(id, create(edit bench, new => quantity.measure(new, call.value, call.uncertainty)))
+    :measure(call) => success(id, create(edit bench, handle => measure(handle, call)))
+    :estimate(call) => success(id, estimate.of(bench.get(call.handle)))
     :release(call) => {
       bench.release(call.handle)
       success(id, Done {})
@@ -26,4 +28,9 @@ fn create(edit bench: Bench, make: fn(Handle) -> Quantity fails Refusal) -> OneH
   handle = Handles.next()
   bench.hold(handle, Frozen.of(make(handle)))
   OneHandle { handle }
+}
+
+fn measure(handle: Handle, call: protocol.Measure) -> Quantity {
+  source = Source { value: call.value, uncertainty: call.uncertainty, label: call.label }
+  quantity.measure(handle, source)
 }

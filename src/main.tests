@@ -17,9 +17,10 @@ test "a handle is held until it's released" {
   })
 }
 
-test "a bench can't release another's handle" {
+test "a bench can't use or release another's handle" {
   with_server(() => {
     weight = create("a", "measure", reading)
+    expect call("b", "estimate", "'handle':{weight}") == "unknown_handle"
     expect call("b", "release", "'handle':{weight}") == "unknown_handle"
     expect call("a", "release", "'handle':{weight}") == `{}`
   })

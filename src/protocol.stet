@@ -3,6 +3,7 @@ import format { Flat }
 import json { Json }
 import ./handles { Handle }
 import ./refusal { Refusal }
+import ./steps { Label }
 
 // The client chooses this, and the reply repeats it.
 pub type RequestId = distinct Int
@@ -10,11 +11,11 @@ pub RequestId is Json
 
 pub data Request is Json { id: RequestId, call: Flat<Call> }
 
-pub type Call = measure(Measure) | release(OneHandle)
+pub type Call = measure(Measure) | estimate(OneHandle) | release(OneHandle)
 
 pub Call is Json { tag = :member("op") }
 
-pub data Measure { value: F64, uncertainty: F64 }
+pub data Measure { value: F64, uncertainty: F64, label: Label = "" }
 pub data OneHandle is Json { handle: Handle }
 
 // The result of a call that has nothing to return.
