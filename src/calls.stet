@@ -6,6 +6,7 @@ import ./protocol { Done, OneHandle, Request, success }
 import ./quantity { Quantity }
 import ./refusal { Refusal }
 import ./steps { Source }
+import ./units
 
 // Returns the lines to send.
 pub fn answer(edit bench: Bench, request: Request) -> Text {
@@ -16,7 +17,7 @@ fn run(edit bench: Bench, request: Request) -> Text {
   id = request.id
   match request.call.value {
     :measure(call) => success(id, create(edit bench, handle => measure(handle, call)))
-    :estimate(call) => success(id, estimate.of(bench.get(call.handle)))
+    :estimate(call) => success(id, estimate.of(bench.get(call.handle), call.unit))
     :release(call) => {
       bench.release(call.handle)
       success(id, Done {})
@@ -31,6 +32,12 @@ fn create(edit bench: Bench, make: fn(Handle) -> Quantity fails Refusal) -> OneH
 }
 
 fn measure(handle: Handle, call: protocol.Measure) -> Quantity {
-  source = Source { value: call.value, uncertainty: call.uncertainty, label: call.label }
-  quantity.measure(handle, source)
+  unit = units.parse(call.unit)
+  source = Source {
+    value: unit.to_base(call.value),
+    uncertainty: unit.to_base(call.uncertainty),
+    label: call.label,
+  }
+
+  quantity.measure(handle, source, unit.dimension)
 }

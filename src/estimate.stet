@@ -2,22 +2,29 @@
 import json { Json }
 import ./handles { Handle }
 import ./quantity { Quantity }
+import ./units
 
-pub data Estimate is Json { value: F64, uncertainty: F64, breakdown: List<Entry> }
+pub data Estimate is Json { value: F64, uncertainty: F64, unit: Text, breakdown: List<Entry> }
 
 // `share` is this source's fraction of the variance.
 pub data Entry { source: Handle, label: Text, contribution: F64, share: F64 }
 
-pub fn of(quantity: Quantity) -> Estimate {
+pub fn of(quantity: Quantity, requested_unit: Text?) -> Estimate {
+  (symbol, unit) = units.for_report(quantity.dimension, requested_unit)
   uncertainty = quantity.uncertainty()
   var breakdown = quantity.contributions.map((source, contribution) => Entry {
     source,
     label: quantity.label_of(source),
-    contribution,
+    contribution: unit.from_base(contribution),
     share: if uncertainty == 0.0 { 0.0 } else { (contribution / uncertainty).powi(2) },
   })
 
   breakdown.sort_by(entry => (-entry.contribution.abs(), Int(entry.source)))
 
-  Estimate { value: quantity.value, uncertainty, breakdown }
+  Estimate {
+    value: unit.from_base(quantity.value),
+    uncertainty: unit.from_base(uncertainty),
+    unit: symbol,
+    breakdown,
+  }
 }

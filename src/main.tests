@@ -4,7 +4,7 @@ import ./client { call, create, outcome, request, send, with_server }
 
 with scenarios
 
-const reading = "'value':100,'uncertainty':0.5"
+const reading = "'value':100,'uncertainty':0.5,'unit':'g'"
 
 test "a handle is held until it's released" {
   with_server(() => {
@@ -40,9 +40,9 @@ test "a faulty request is refused, and the connection keeps its handles" {
     expect call("a", "weigh", reading) == "bad_request"
     expect call("a", "measure", "'value':1") == "bad_request"
     expect call("a", "measure", "{reading},'lable':'x'") == "bad_request"
-    expect call("a", "measure", "'value':1e999,'uncertainty':1") == "bad_request"
-    expect call("a", "measure", "'value':'NaN','uncertainty':1") == "bad_request"
-    expect call("a", "measure", "'value':1,'uncertainty':-1") == "negative_uncertainty"
+    expect call("a", "measure", "'value':1e999,'uncertainty':1,'unit':'g'") == "bad_request"
+    expect call("a", "measure", "'value':'NaN','uncertainty':1,'unit':'g'") == "bad_request"
+    expect call("a", "measure", "'value':1,'uncertainty':-1,'unit':'g'") == "negative_uncertainty"
     expect call("a", "release", "'handle':{weight}") == `{}`
   })
 }

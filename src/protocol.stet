@@ -11,11 +11,12 @@ pub RequestId is Json
 
 pub data Request is Json { id: RequestId, call: Flat<Call> }
 
-pub type Call = measure(Measure) | estimate(OneHandle) | release(OneHandle)
+pub type Call = measure(Measure) | estimate(Estimate) | release(OneHandle)
 
 pub Call is Json { tag = :member("op") }
 
-pub data Measure { value: F64, uncertainty: F64, label: Label = "" }
+pub data Measure { value: F64, uncertainty: F64, unit: Text, label: Label = "" }
+pub data Estimate { handle: Handle, unit: Text? }
 pub data OneHandle is Json { handle: Handle }
 
 // The result of a call that has nothing to return.

@@ -2,4 +2,7 @@
 pub table Refusal      | message: Str {
   negative_uncertainty | "an uncertainty can't be negative"
   unknown_handle       | "this connection holds no such handle"
+  unknown_unit         | "the unit isn't known, or isn't written like kg*m/s^2"
+  incompatible_units   | "the units aren't compatible"
+  out_of_range         | "a number or a unit's exponent is too large or too small to represent"
 }
