@@ -5,7 +5,7 @@ import ./handles { Handle, Handles }
 import ./protocol { Done, OneHandle, Request, success }
 import ./quantity { Quantity }
 import ./refusal { Refusal }
-import ./steps { Source }
+import ./steps { Binary, Source }
 import ./units
 
 // Returns the lines to send.
@@ -16,7 +16,11 @@ pub fn answer(edit bench: Bench, request: Request) -> Text {
 fn run(edit bench: Bench, request: Request) -> Text {
   id = request.id
   match request.call.value {
-    :measure(call) => success(id, create(edit bench, handle => measure(handle, call)))
+    :measure(call) => success(id, create(edit bench, handle => new_source(handle, call)))
+    :add(call) => success(id, run_binary(edit bench, :add, call))
+    :subtract(call) => success(id, run_binary(edit bench, :subtract, call))
+    :multiply(call) => success(id, run_binary(edit bench, :multiply, call))
+    :divide(call) => success(id, run_binary(edit bench, :divide, call))
     :estimate(call) => success(id, estimate.of(bench.get(call.handle), call.unit))
     :release(call) => {
       bench.release(call.handle)
@@ -31,7 +35,7 @@ fn create(edit bench: Bench, make: fn(Handle) -> Quantity fails Refusal) -> OneH
   OneHandle { handle }
 }
 
-fn measure(handle: Handle, call: protocol.Measure) -> Quantity {
+fn new_source(handle: Handle, call: protocol.Measure) -> Quantity {
   unit = units.parse(call.unit)
   source = Source {
     value: unit.to_base(call.value),
@@ -40,4 +44,9 @@ fn measure(handle: Handle, call: protocol.Measure) -> Quantity {
   }
 
   quantity.measure(handle, source, unit.dimension)
+}
+
+fn run_binary(edit bench: Bench, operation: Binary, call: protocol.Operands) -> OneHandle {
+  (left, right) = (bench.get(call.left), bench.get(call.right))
+  create(edit bench, handle => quantity.combine(handle, operation, left, right))
 }

@@ -1,6 +1,6 @@
 // Each call, as a client sees it.
 import server/scenarios
-import ./client { call, with_server }
+import ./client { call, combine, describe, measure, with_server }
 
 with scenarios
 
@@ -26,5 +26,66 @@ test "an estimate can be in any compatible unit" {
         + `{"source":1,"label":"","contribution":0.05,"share":1}]}`
     expect call("a", "estimate", "'handle':{weight},'unit':'N'") == "incompatible_units"
     expect call("a", "measure", "'value':1,'uncertainty':1,'unit':'stone'") == "unknown_unit"
+  })
+}
+
+test "independent errors add in quadrature, and the largest is listed first" {
+  with_server(() => {
+    (x, y) = (measure("a", 10.0, 3.0, "kg"), measure("a", 2000.0, 4000.0, "g"))
+    expect describe("a", combine("a", "add", x, y)) == "12 ± 5 kg from [(2, 4), (1, 3)]"
+    expect describe("a", combine("a", "subtract", x, y)) == "8 ± 5 kg from [(2, -4), (1, 3)]"
+  })
+}
+
+test "a shared error adds in full or cancels" {
+  with_server(() => {
+    x = measure("a", 10.0, 3.0, "kg")
+    expect describe("a", combine("a", "add", x, x)) == "20 ± 6 kg from [(1, 6)]"
+    expect describe("a", combine("a", "subtract", x, x)) == "0 ± 0 kg from [(1, 0)]"
+    expect describe("a", combine("a", "multiply", x, x)) == "100 ± 60 kg^2 from [(1, 60)]"
+    expect describe("a", combine("a", "divide", x, x)) == "1 ± 0 1 from [(1, 0)]"
+  })
+}
+
+test "equal measurements are separate sources, and a tie goes to the older" {
+  with_server(() => {
+    (x, y) = (measure("a", 5.0, 1.0, "kg"), measure("a", 5.0, 1.0, "kg"))
+    expect describe("a", combine("a", "subtract", y, x))
+      == "0 ± {2.0.sqrt()} kg from [(1, -1), (2, 1)]"
+  })
+}
+
+test "incompatible units can be multiplied but not added or subtracted, even at zero" {
+  with_server(() => {
+    (mass, pull) = (measure("a", 0.0, 0.0, "kg"), measure("a", 9.8, 0.0, "m/s^2"))
+    for op in ["add", "subtract"] {
+      expect call("a", op, "'left':{mass},'right':{pull}") == "incompatible_units"
+    }
+
+    expect describe("a", combine("a", "multiply", mass, pull)) == "0 ± 0 kg*m/s^2 from []"
+  })
+}
+
+test "division by zero and overflow are refused" {
+  with_server(() => {
+    (zero, huge, vague) =
+      (measure("a", 0.0, 1.0, "1"), measure("a", 1e200, 0.0, "1"), measure("a", 1.0, 1e200, "1"))
+    expect call("a", "divide", "'left':{huge},'right':{zero}") == "undefined"
+    expect call("a", "multiply", "'left':{huge},'right':{huge}") == "undefined"
+    expect call("a", "multiply", "'left':{huge},'right':{vague}") == "undefined"
+  })
+}
+
+test "a released source still contributes, and still cancels" {
+  with_server(() => {
+    reference = measure("a", 100.0, 4.0, "kg")
+    first = combine("a", "add", reference, measure("a", 2.0, 3.0, "kg"))
+    second = combine("a", "add", reference, measure("a", 1.0, 0.0, "kg"))
+    expect call("a", "release", "'handle':{reference}") == `{}`
+
+    expect describe("a", first) == "102 ± 5 kg from [(1, 4), (2, 3)]"
+    expect describe("a", combine("a", "subtract", first, second))
+      == "1 ± 3 kg from [(2, 3), (1, 0)]"
+    expect call("a", "add", "'left':{first},'right':{reference}") == "unknown_handle"
   })
 }

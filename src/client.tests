@@ -2,6 +2,7 @@
 // the name of a connection, which stays open.
 import json
 import server/scenarios { write_bytes }
+import ./estimate { Estimate }
 import ./main
 
 pub fn with_server(scenario: fn()) {
@@ -30,4 +31,20 @@ pub fn call(bench: Str, op: Str, fields: Str) -> Text {
 pub fn create(bench: Str, op: Str, fields: Str) -> Int {
   reply = call(bench, op, fields)
   (json.parse(reply).at("handle").int()) catch _ { panic("{op} was refused: {reply}") }
+}
+
+pub fn measure(bench: Str, value: F64, uncertainty: F64, unit: Str) -> Int {
+  create(bench, "measure", "'value':{value},'uncertainty':{uncertainty},'unit':'{unit}'")
+}
+
+pub fn combine(bench: Str, op: Str, left: Int, right: Int) -> Int {
+  create(bench, op, "'left':{left},'right':{right}")
+}
+
+// Sums up an estimate, as in "7 ± 5 kg from [(2, -4), (1, 3)]", with each source and contribution.
+pub fn describe(bench: Str, handle: Int) -> Text {
+  reply = call(bench, "estimate", "'handle':{handle}")
+  found = json.try_decode<Estimate>(reply) else return reply
+  sources = found.breakdown.map(entry => (Int(entry.source), entry.contribution))
+  "{found.value} ± {found.uncertainty} {found.unit} from {sources}"
 }

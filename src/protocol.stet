@@ -11,11 +11,19 @@ pub RequestId is Json
 
 pub data Request is Json { id: RequestId, call: Flat<Call> }
 
-pub type Call = measure(Measure) | estimate(Estimate) | release(OneHandle)
+pub type Call =
+  | measure(Measure)
+  | add(Operands)
+  | subtract(Operands)
+  | multiply(Operands)
+  | divide(Operands)
+  | estimate(Estimate)
+  | release(OneHandle)
 
 pub Call is Json { tag = :member("op") }
 
 pub data Measure { value: F64, uncertainty: F64, unit: Text, label: Label = "" }
+pub data Operands { left: Handle, right: Handle }
 pub data Estimate { handle: Handle, unit: Text? }
 pub data OneHandle is Json { handle: Handle }
 

@@ -4,7 +4,7 @@ import ./dimension { Dimension }
 import ./handles { Handle }
 import ./numbers
 import ./refusal { Refusal }
-import ./steps { Source, Step }
+import ./steps { Binary, Source, Step }
 
 pub type Quantity {
   pub readonly value: F64,  // in SI base units
@@ -12,8 +12,10 @@ pub type Quantity {
   // For each source, how far the value moves when that source is one standard uncertainty too high.
   // The sign is what lets shared errors cancel.
   pub readonly contributions: Map<Handle, F64>,
-  // Every step that led to this quantity, under the handle that it was created with.
+  // Every step that led to this quantity, under the handle that it was created with. Each comes
+  // after its operands, and appears once however often it's used.
   pub readonly recipe: Map<Handle, Step>,
+  pub readonly last_step: Handle,
 }
 
 // Creates a new source of error, which is independent of all others and is known by `id`. With no
@@ -29,8 +31,40 @@ pub fn measure(id: Handle, source: Source, dimension: Dimension) -> Quantity {
     recipe[id] = :source(Frozen.of(source))
   }
 
-  Quantity { value: source.value, dimension, contributions, recipe }
+  Quantity { value: source.value, dimension, contributions, recipe, last_step: id }
 }
+
+pub fn combine(id: Handle, operation: Binary, left: Quantity, right: Quantity) -> Quantity {
+  dimension = operation.dimension(left.dimension, right.dimension)
+  value = finite(operation.value(left.value, right.value))
+
+  var contributions = Map<Handle, F64>()
+  for source in left.contributions.keys() + right.contributions.keys() {
+    contributions[source] = finite(
+      operation.error(
+        left.value,
+        right.value,
+        left.contribution(source),
+        right.contribution(source),
+      )
+    )
+  }
+
+  var recipe = left.recipe
+  for step_id, step in right.recipe {
+    if not recipe.has(step_id) { recipe[step_id] = step }
+  }
+
+  recipe[id] = :binary(operation, left.last_step, right.last_step)
+  Quantity { value, dimension, contributions, recipe, last_step: id }
+}
+
+fn finite(number: F64) -> F64 {
+  if not number.is_finite() { fail Refusal.undefined }
+  number
+}
+
+fn Quantity.contribution(self, source: Handle) -> F64 { @contributions.get(source) else 0.0 }
 
 // The combined standard uncertainty.
 pub fn Quantity.uncertainty(self) -> F64 { numbers.root_sum_square(@contributions.values()) }

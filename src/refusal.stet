@@ -5,4 +5,5 @@ pub table Refusal      | message: Str {
   unknown_unit         | "the unit isn't known, or isn't written like kg*m/s^2"
   incompatible_units   | "the units aren't compatible"
   out_of_range         | "a number or a unit's exponent is too large or too small to represent"
+  undefined            | "the result, or its sensitivity to a source, isn't a finite number"
 }

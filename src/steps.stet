@@ -1,8 +1,41 @@
-// The steps that a quantity is calculated by.
+// The steps that a quantity is calculated by, and what each does to a value, an error and a unit.
+import ./dimension { Dimension }
+import ./handles { Handle }
+import ./refusal { Refusal }
 
 pub type Label = Text where it.size <= 200
 
 // An original source of error. `uncertainty` is its standard deviation.
 pub data Source { value: F64, uncertainty: F64, label: Label = "" }
 
-pub type Step = constant(F64) | source(Frozen<Source>)
+// A step names its operands by the handles that they were created with.
+pub type Step = constant(F64) | source(Frozen<Source>) | binary(Binary, Handle, Handle)
+
+pub type Binary = add | subtract | multiply | divide
+
+pub fn Binary.value(self, left: F64, right: F64) -> F64 {
+  match self {
+    :add => left + right
+    :subtract => left - right
+    :multiply => left * right
+    :divide => left / right
+  }
+}
+
+// How far the result moves, to first order, when each operand is off by its error.
+pub fn Binary.error(self, left: F64, right: F64, left_error: F64, right_error: F64) -> F64 {
+  match self {
+    :add => left_error + right_error
+    :subtract => left_error - right_error
+    :multiply => left_error * right + left * right_error
+    :divide => (left_error - left / right * right_error) / right  // This is exactly 0 for x / x.
+  }
+}
+
+pub fn Binary.dimension(self, left: Dimension, right: Dimension) -> Dimension {
+  match self {
+    :add | :subtract => if left == right { left } else { fail Refusal.incompatible_units }
+    :multiply => left.times(right, 1)
+    :divide => left.times(right, -1)
+  }
+}
