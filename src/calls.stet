@@ -5,7 +5,7 @@ import ./handles { Handle, Handles }
 import ./protocol { Done, OneHandle, Request, success }
 import ./quantity { Quantity }
 import ./refusal { Refusal }
-import ./steps { Binary, Source }
+import ./steps { Binary, Source, Unary }
 import ./units
 
 // Returns the lines to send.
@@ -21,6 +21,10 @@ fn run(edit bench: Bench, request: Request) -> Text {
     :subtract(call) => success(id, run_binary(edit bench, :subtract, call))
     :multiply(call) => success(id, run_binary(edit bench, :multiply, call))
     :divide(call) => success(id, run_binary(edit bench, :divide, call))
+    :power(call) => success(id, run_unary(edit bench, :power(call.exponent), call.handle))
+    :sqrt(call) => success(id, run_unary(edit bench, :sqrt, call.handle))
+    :exp(call) => success(id, run_unary(edit bench, :exp, call.handle))
+    :ln(call) => success(id, run_unary(edit bench, :ln, call.handle))
     :estimate(call) => success(id, estimate.of(bench.get(call.handle), call.unit))
     :release(call) => {
       bench.release(call.handle)
@@ -49,4 +53,9 @@ fn new_source(handle: Handle, call: protocol.Measure) -> Quantity {
 fn run_binary(edit bench: Bench, operation: Binary, call: protocol.Operands) -> OneHandle {
   (left, right) = (bench.get(call.left), bench.get(call.right))
   create(edit bench, handle => quantity.combine(handle, operation, left, right))
+}
+
+fn run_unary(edit bench: Bench, function: Unary, operand_handle: Handle) -> OneHandle {
+  operand = bench.get(operand_handle)
+  create(edit bench, handle => quantity.apply(handle, function, operand))
 }

@@ -1,4 +1,5 @@
 // Each call, as a client sees it.
+import json
 import server/scenarios
 import ./client { call, combine, describe, measure, with_server }
 
@@ -87,5 +88,39 @@ test "a released source still contributes, and still cancels" {
     expect describe("a", combine("a", "subtract", first, second))
       == "1 ± 3 kg from [(2, 3), (1, 0)]"
     expect call("a", "add", "'left':{first},'right':{reference}") == "unknown_handle"
+  })
+}
+
+// Applies a function to a new measurement, and describes the result or the refusal.
+fn try_function(op: Str, value: F64, uncertainty: F64, unit: Str, more_fields: Str = "") -> Text {
+  operand = measure("a", value, uncertainty, unit)
+  reply = call("a", op, "'handle':{operand}{more_fields}")
+  describe("a", Int(json.try_decode<OneHandle>(reply)?.handle else return reply))
+}
+
+test "functions carry units and errors through" {
+  with_server(() => {
+    expect try_function("power", 2.0, 0.5, "m", ",'exponent':3") == "8 ± 6 m^3 from [(1, 6)]"
+    expect try_function("sqrt", 4.0, 1.0, "m^2") == "2 ± 0.25 m from [(3, 0.25)]"
+    expect try_function("exp", 0.0, 50.0, "%") == "1 ± 0.5 1 from [(5, 0.5)]"
+    expect try_function("ln", 1000.0, 1.0, "g/kg") == "0 ± 0.001 1 from [(7, 0.001)]"
+    expect try_function("sqrt", 0.0, 0.0, "1") == "0 ± 0 1 from []"
+    expect try_function("power", 0.0, 1.0, "m", ",'exponent':0") == "1 ± 0 1 from [(11, 0)]"
+  })
+}
+
+test "a function is refused where it has no unit, value or slope" {
+  with_server(() => {
+    for op in ["sqrt", "exp", "ln"] {
+      expect try_function(op, 1.0, 0.1, "kg") == "incompatible_units"
+    }
+
+    expect try_function("sqrt", -1.0, 0.0, "1") == "undefined"
+    expect try_function("sqrt", 0.0, 1.0, "1") == "undefined"
+    expect try_function("ln", 0.0, 0.0, "1") == "undefined"
+    expect try_function("exp", 1000.0, 0.0, "1") == "undefined"
+    expect try_function("power", 0.0, 0.0, "m", ",'exponent':-1") == "undefined"
+    expect try_function("power", 1.0, 0.0, "m^2", ",'exponent':50") == "out_of_range"
+    expect try_function("power", 1.0, 0.0, "1", ",'exponent':100") == "bad_request"
   })
 }

@@ -22,6 +22,16 @@ pub fn Dimension.times(self, other: Dimension, power: Exponent) -> Dimension {
   product
 }
 
+pub fn Dimension.sqrt(self) -> Dimension {
+  var root = dimensionless
+  for base, exponent in @exponents {
+    if exponent % 2 != 0 { fail Refusal.incompatible_units }
+    root.exponents[base] = exponent / 2
+  }
+
+  root
+}
+
 // Spells this in base units, as in kg*m/s^2.
 pub fn Dimension.symbol(self) -> Text {
   var above = List<Text>(), below = ""

@@ -1,6 +1,7 @@
 // The wire format, which is one JSON object on each line.
 import format { Flat }
 import json { Json }
+import ./dimension { Exponent }
 import ./handles { Handle }
 import ./refusal { Refusal }
 import ./steps { Label }
@@ -17,6 +18,10 @@ pub type Call =
   | subtract(Operands)
   | multiply(Operands)
   | divide(Operands)
+  | power(Power)
+  | sqrt(OneHandle)
+  | exp(OneHandle)
+  | ln(OneHandle)
   | estimate(Estimate)
   | release(OneHandle)
 
@@ -24,6 +29,7 @@ pub Call is Json { tag = :member("op") }
 
 pub data Measure { value: F64, uncertainty: F64, unit: Text, label: Label = "" }
 pub data Operands { left: Handle, right: Handle }
+pub data Power { handle: Handle, exponent: Exponent }
 pub data Estimate { handle: Handle, unit: Text? }
 pub data OneHandle is Json { handle: Handle }
 

@@ -4,7 +4,7 @@ import ./dimension { Dimension }
 import ./handles { Handle }
 import ./numbers
 import ./refusal { Refusal }
-import ./steps { Binary, Source, Step }
+import ./steps { Binary, Source, Step, Unary }
 
 pub type Quantity {
   pub readonly value: F64,  // in SI base units
@@ -56,6 +56,20 @@ pub fn combine(id: Handle, operation: Binary, left: Quantity, right: Quantity) -
   }
 
   recipe[id] = :binary(operation, left.last_step, right.last_step)
+  Quantity { value, dimension, contributions, recipe, last_step: id }
+}
+
+pub fn apply(id: Handle, function: Unary, operand: Quantity) -> Quantity {
+  dimension = function.dimension(operand.dimension)
+  value = finite(function.value(operand.value))
+
+  var contributions = Map<Handle, F64>()
+  for source, contribution in operand.contributions {
+    contributions[source] = finite(function.error(operand.value, contribution))
+  }
+
+  var recipe = operand.recipe
+  recipe[id] = :unary(function, operand.last_step)
   Quantity { value, dimension, contributions, recipe, last_step: id }
 }
 

@@ -1,5 +1,5 @@
 // The steps that a quantity is calculated by, and what each does to a value, an error and a unit.
-import ./dimension { Dimension }
+import ./dimension { Dimension, Exponent, dimensionless }
 import ./handles { Handle }
 import ./refusal { Refusal }
 
@@ -9,7 +9,11 @@ pub type Label = Text where it.size <= 200
 pub data Source { value: F64, uncertainty: F64, label: Label = "" }
 
 // A step names its operands by the handles that they were created with.
-pub type Step = constant(F64) | source(Frozen<Source>) | binary(Binary, Handle, Handle)
+pub type Step =
+  | constant(F64)
+  | source(Frozen<Source>)
+  | unary(Unary, Handle)
+  | binary(Binary, Handle, Handle)
 
 pub type Binary = add | subtract | multiply | divide
 
@@ -37,5 +41,37 @@ pub fn Binary.dimension(self, left: Dimension, right: Dimension) -> Dimension {
     :add | :subtract => if left == right { left } else { fail Refusal.incompatible_units }
     :multiply => left.times(right, 1)
     :divide => left.times(right, -1)
+  }
+}
+
+pub type Unary = power(Exponent) | sqrt | exp | ln
+
+pub fn Unary.value(self, operand: F64) -> F64 {
+  match self {
+    :power(exponent) => operand.powi(exponent)
+    :sqrt => operand.sqrt()
+    :exp => operand.exp()
+    :ln => operand.ln()
+  }
+}
+
+// How far the result moves, to first order, when the operand is off by `error`.
+pub fn Unary.error(self, operand: F64, error: F64) -> F64 {
+  if error == 0.0 { return 0.0 }  // This holds even where the slope is infinite, as at sqrt(0).
+
+  match self {
+    :power(0) => 0.0
+    :power(exponent) => F64(exponent) * operand.powi(exponent - 1) * error
+    :sqrt => error / (2.0 * operand.sqrt())
+    :exp => operand.exp() * error
+    :ln => error / operand
+  }
+}
+
+pub fn Unary.dimension(self, operand: Dimension) -> Dimension {
+  match self {
+    :power(exponent) => dimensionless.times(operand, exponent)
+    :sqrt => operand.sqrt()
+    :exp | :ln => if operand == dimensionless { operand } else { fail Refusal.incompatible_units }
   }
 }
