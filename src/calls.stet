@@ -1,5 +1,7 @@
 // Carries out requests. Nothing here waits.
+import shared_state
 import ./bench { Bench }
+import ./catalog { Published }
 import ./estimate
 import ./handles { Handle, Handles }
 import ./protocol { Done, OneHandle, Request, success }
@@ -28,6 +30,19 @@ fn run(edit bench: Bench, request: Request) -> Text {
     :estimate(call) => success(id, estimate.of(bench.get(call.handle), call.unit))
     :release(call) => {
       bench.release(call.handle)
+      success(id, Done {})
+    }
+    :publish(call) => {
+      held = bench.get(call.handle)
+      shared_state.change(Published, (published, _) => published.publish(call.name, held))
+      success(id, Done {})
+    }
+    :open(call) => {
+      opened = shared_state.read(Published, published => published.open(call.name))
+      success(id, create(edit bench, _ => opened))
+    }
+    :withdraw(call) => {
+      shared_state.change(Published, (published, _) => published.withdraw(call.name))
       success(id, Done {})
     }
   }

@@ -6,6 +6,7 @@ import cli
 import net
 import tasks
 import server/listener
+import ./catalog { Published }
 import ./handles { Handles }
 import ./talk
 
@@ -16,7 +17,7 @@ data Options is cli.Cli {
 // The exit code is 2 for a bad option, and 1 for any other failure.
 fn main() {
   address = cli.read<Options>("uncertainty").listen
-  with Handles = handles.Counter.new() {
+  with Handles = handles.Counter.new(), Published = catalog.new() {
     has_listened = listener.serve(
       address.host,
       address.port,

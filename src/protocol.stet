@@ -1,6 +1,7 @@
 // The wire format, which is one JSON object on each line.
 import format { Flat }
 import json { Json }
+import ./catalog { Name }
 import ./dimension { Exponent }
 import ./handles { Handle }
 import ./refusal { Refusal }
@@ -24,6 +25,9 @@ pub type Call =
   | ln(OneHandle)
   | estimate(Estimate)
   | release(OneHandle)
+  | publish(Publish)
+  | open(OneName)
+  | withdraw(OneName)
 
 pub Call is Json { tag = :member("op") }
 
@@ -31,6 +35,8 @@ pub data Measure { value: F64, uncertainty: F64, unit: Text, label: Label = "" }
 pub data Operands { left: Handle, right: Handle }
 pub data Power { handle: Handle, exponent: Exponent }
 pub data Estimate { handle: Handle, unit: Text? }
+pub data Publish { name: Name, handle: Handle }
+pub data OneName { name: Name }
 pub data OneHandle is Json { handle: Handle }
 
 // The result of a call that has nothing to return.
