@@ -14,7 +14,7 @@ pub type Quantity {
   pub readonly contributions: Map<Handle, F64>,
   // Every step that led to this quantity, under the handle that it was created with. Each comes
   // after its operands, and appears once however often it's used.
-  pub readonly recipe: Map<Handle, Step>,
+  pub readonly recipe: Map<Handle, Step<Handle>>,
   pub readonly last_step: Handle,
 }
 
@@ -23,7 +23,7 @@ pub type Quantity {
 pub fn measure(id: Handle, source: Source, dimension: Dimension) -> Quantity {
   if source.uncertainty < 0.0 { fail Refusal.negative_uncertainty }
 
-  var contributions = Map<Handle, F64>(), recipe = Map<Handle, Step>()
+  var contributions = Map<Handle, F64>(), recipe = Map<Handle, Step<Handle>>()
   if source.uncertainty == 0.0 {
     recipe[id] = :constant(source.value)
   } else {

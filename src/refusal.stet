@@ -6,6 +6,7 @@ pub table Refusal      | message: Str {
   incompatible_units   | "the units aren't compatible"
   out_of_range         | "a number or a unit's exponent is too large or too small to represent"
   undefined            | "the result, or its sensitivity to a source, isn't a finite number"
+  undefined_trial      | "some of the sources' possible values give no finite result"
   name_taken           | "something is already published under that name"
   unknown_name         | "nothing is published under that name"
 }

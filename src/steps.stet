@@ -1,19 +1,39 @@
 // The steps that a quantity is calculated by, and what each does to a value, an error and a unit.
+import random { Rng }
 import ./dimension { Dimension, Exponent, dimensionless }
-import ./handles { Handle }
 import ./refusal { Refusal }
 
 pub type Label = Text where it.size <= 200
 
-// An original source of error. `uncertainty` is its standard deviation.
-pub data Source { value: F64, uncertainty: F64, label: Label = "" }
+pub type Distribution = normal | rectangular | triangular
 
-// A step names its operands by the handles that they were created with.
-pub type Step =
+// Draws an error with a mean of 0 and a standard deviation of 1.
+fn Distribution.draw(self, edit rng: Rng) -> F64 {
+  match self {
+    :normal => rng.normal()
+    :rectangular => 12.0.sqrt() * (rng.float() - 0.5)
+    :triangular => 6.0.sqrt() * (rng.float() + rng.float() - 1.0)
+  }
+}
+
+// An original source of error. `uncertainty` is its standard deviation.
+pub data Source {
+  value: F64,
+  uncertainty: F64,
+  distribution: Distribution = :normal,
+  label: Label = "",
+}
+
+pub fn Source.draw(self, edit rng: Rng) -> F64 {
+  @value + @uncertainty * @distribution.draw(edit rng)
+}
+
+// An `Operand` names an earlier step.
+pub type Step<Operand> =
   | constant(F64)
   | source(Frozen<Source>)
-  | unary(Unary, Handle)
-  | binary(Binary, Handle, Handle)
+  | unary(Unary, Operand)
+  | binary(Binary, Operand, Operand)
 
 pub type Binary = add | subtract | multiply | divide
 

@@ -1,0 +1,117 @@
+// The slow answer: a check of the estimate by random sampling. Trials run in batches, and only a
+// summary of each is kept, so memory doesn't grow with their number.
+import json { Json }
+import math
+import random
+import sorted
+import ./numbers
+import ./quantity { Quantity }
+import ./trial { Trial }
+import ./units { Unit }
+
+// With this many trials, the mean's sampling error is a fifth of `tolerance`.
+const batch_size = 10_000
+
+// The fraction of the estimated uncertainty by which a simulation may differ and still agree.
+const tolerance = 0.05
+
+// How many of a batch's trials have their rounding measured.
+const rounding_samples = 16
+
+pub type Trials = Int where batch_size <= it <= 1_000_000_000
+
+// `low` and `high` enclose the middle 95% of the results.
+pub data Report is Json {
+  agrees: Bool,
+  mean: F64,
+  uncertainty: F64,
+  low: F64,
+  high: F64,
+  unit: Text,
+  trials: Int,
+  seed: Int,
+}
+
+pub type Plan { quantity: Frozen<Quantity>, trials: Trials, seed: Int, symbol: Text, unit: Unit }
+
+pub fn Plan.new(
+  take quantity: Frozen<Quantity>,
+  trials: Trials,
+  seed: Int,
+  requested_unit: Text?,
+) -> Plan {
+  (symbol, unit) = units.for_report(quantity.dimension, requested_unit)
+  Plan { quantity, trials, seed, symbol, unit }
+}
+
+pub fn Plan.run(self) -> Report {
+  quantity: Quantity = @quantity
+  batches = @trials / batch_size
+  var tally = Tally {}
+  for batch in 0..batches {
+    size = (@trials - tally.trials) / (batches - batch)
+    tally.merge(run_batch(quantity, size, random.stream(@seed, batch)))
+  }
+
+  Report {
+    agrees: tally.agrees_with(quantity.uncertainty()),
+    mean: @unit.from_base(quantity.value + tally.mean),
+    uncertainty: @unit.from_base(tally.standard_deviation()),
+    low: @unit.from_base(quantity.value + tally.low),
+    high: @unit.from_base(quantity.value + tally.high),
+    unit: @symbol,
+    trials: tally.trials,
+    seed: @seed,
+  }
+}
+
+// A summary of how far some trials fell from the estimated value. Summing the results themselves
+// would lose a microgram's digits beside a kilogram.
+type Tally {
+  trials: Int = 0,
+  mean: F64 = 0.0,
+  spread: F64 = 0.0,  // the root of the sum of squared distances from the mean
+  low: F64 = 0.0,
+  high: F64 = 0.0,
+  rounding: F64 = 0.0,
+}
+
+fn run_batch(quantity: Quantity, size: Int, take rng: random.Rng) -> Tally {
+  var trial = Trial.new(quantity), offsets = List<F64>(), rounding = 0.0
+  for count in 0..size {
+    offsets.push(trial.run(edit rng) - quantity.value)
+    if count < rounding_samples and trial.rounding() is some(found) {
+      rounding = max(rounding, found)
+    }
+  }
+
+  mean = math.sum(offsets) / F64(size)
+  spread = numbers.root_sum_square(offsets.map(offset => offset - mean))
+  some([low, high]) = sorted.quantiles(offsets, [unbiased(0.025, size), unbiased(0.975, size)])
+    else panic("the difference of two finite numbers isn't NaN")
+  Tally { trials: size, mean, spread, low, high, rounding }
+}
+
+// On average, the kth of n sorted draws has k / (n + 1) of the distribution below it. `quantiles`
+// takes that as (k - 1) / (n - 1), which would make every batch's interval a little too narrow.
+fn unbiased(fraction: F64, size: Int) -> F64 { (fraction * F64(size + 1) - 1.0) / F64(size - 1) }
+
+// The mean and the spread become those of all the trials. The interval's ends are averaged.
+fn Tally.merge(edit self, batch: Tally) {
+  weight = F64(batch.trials) / F64(@trials + batch.trials)
+  shift = batch.mean - @mean
+  @spread = numbers.root_sum_square([@spread, batch.spread, shift * (F64(@trials) * weight).sqrt()])
+  @mean += shift * weight
+  @low += (batch.low - @low) * weight
+  @high += (batch.high - @high) * weight
+  @rounding = max(@rounding, batch.rounding)
+  @trials += batch.trials
+}
+
+fn Tally.standard_deviation(self) -> F64 { @spread / F64(@trials - 1).sqrt() }
+
+// Rounding is allowed for, or errors that cancel to exactly zero would seldom be confirmed.
+fn Tally.agrees_with(self, uncertainty: F64) -> Bool {
+  allowed = tolerance * uncertainty + @rounding
+  @mean.abs() <= allowed and @standard_deviation().is_near(uncertainty, allowed)
+}

@@ -1,0 +1,99 @@
+// The expected numbers here come from the distributions' formulas.
+import ./dimension { dimensionless }
+import ./handles { Handles }
+import ./steps { Binary, Distribution, Source, Unary }
+
+with Handles = handles.Counter.new()
+
+fn measure(value: F64, uncertainty: F64, distribution: Distribution = :normal) -> Quantity {
+  quantity.measure(Handles.next(), Source { value, uncertainty, distribution }, dimensionless)
+}
+
+fn combine(operation: Binary, left: Quantity, right: Quantity) -> Quantity {
+  quantity.combine(Handles.next(), operation, left, right)
+}
+
+fn apply(function: Unary, operand: Quantity) -> Quantity {
+  quantity.apply(Handles.next(), function, operand)
+}
+
+fn sample(subject: Quantity, trials: Trials = 100_000, seed: Int = 1) -> Report {
+  Plan.new(Frozen.of(subject), trials, seed, none).run()
+}
+
+test "each distribution has the stated uncertainty, and its own 95% interval" {
+  (distribution, reach) = each(
+    (Distribution.normal, 1.96),
+    (Distribution.rectangular, 0.95 * 3.0.sqrt()),
+    (Distribution.triangular, (1.0 - 0.05.sqrt()) * 6.0.sqrt()),
+  )
+  report = sample(measure(50.0, 1.0, distribution))
+  expect report.agrees
+  expect report.mean.is_near(50.0, 0.01) and report.uncertainty.is_near(1.0, 0.01)
+  expect report.low.is_near(50.0 - reach, 0.025) and report.high.is_near(50.0 + reach, 0.025)
+}
+
+test "a quantity minus itself is zero in every trial" {
+  x = combine(:divide, measure(7.0, 1.0), apply(:exp, measure(1.0, 0.3)))
+  expect sample(combine(:subtract, x, x), 10_000) == Report {
+    agrees: true,
+    mean: 0.0,
+    uncertainty: 0.0,
+    low: 0.0,
+    high: 0.0,
+    unit: "1",
+    trials: 10_000,
+    seed: 1,
+  }
+}
+
+test "a shared source is drawn once in a trial" {
+  reference = measure(1.0, 4e-9)
+  (first, second) =
+    (combine(:add, reference, measure(0.0, 3e-9)), combine(:add, measure(0.0, 0.0), reference))
+  expect sample(combine(:subtract, first, second)).uncertainty.is_near(3e-9, 3e-11)
+  expect sample(combine(:add, first, second)).uncertainty.is_near(73e-18.sqrt(), 8e-11)
+}
+
+test "rounding isn't taken for disagreement when every error cancels" {
+  size = each(0.0, 0.1, 1e6)
+  (x, y) = (measure(size, 0.001), measure(size, 0.003))
+  report = sample(combine(:subtract, combine(:subtract, combine(:add, x, y), x), y), 10_000)
+  expect report.uncertainty > 0.0 and report.agrees
+}
+
+test "a square at zero has an uncertainty that the estimate misses, however small" {
+  spread = each(1.0, 1e-100)
+  square = apply(:power(2), measure(0.0, spread))
+  report = sample(square)
+  expect square.uncertainty() == 0.0 and not report.agrees
+  expect (report.mean / spread.powi(2)).is_near(1.0, 0.02)
+  expect (report.uncertainty / spread.powi(2)).is_near(2.0.sqrt(), 0.03)
+}
+
+test "a wrong mean or a wrong spread is enough to disagree" {
+  // exp(0 ± s) has a mean that's off by s / 2 of its uncertainty, and a spread off by 3s² / 4.
+  expect sample(apply(:exp, measure(0.0, 0.07))).agrees
+  expect not sample(apply(:exp, measure(0.0, 0.13))).agrees
+
+  // (0 ± 1)(1 ± s) has the right mean, and a spread of √(1 + s²).
+  expect sample(combine(:multiply, measure(0.0, 1.0), measure(1.0, 0.27))).agrees
+  expect not sample(combine(:multiply, measure(0.0, 1.0), measure(1.0, 0.37))).agrees
+}
+
+test "a trial with no value fails the simulation" {
+  expect sample(apply(:sqrt, measure(1.0, 1.0))) fails :undefined_trial
+}
+
+test "a seed repeats a simulation, whatever the handles, and every trial is run" {
+  report = sample(measure(1.0, 1.0), 30_002, 7)
+  expect report.trials == 30_002
+  expect sample(measure(1.0, 1.0), 30_002, 7) == report
+  expect sample(measure(1.0, 1.0), 30_002, 8).mean != report.mean
+}
+
+test "merged batches have the mean and spread of all their trials" {
+  var tally = Tally { trials: 2, mean: 2.0, spread: 2.0.sqrt() }   // 1 and 3
+  tally.merge(Tally { trials: 3, mean: 7.0, spread: 8.0.sqrt() })  // 5, 7 and 9
+  expect tally.mean == 5.0 and tally.standard_deviation().is_near(10.0.sqrt(), 1e-14)
+}
