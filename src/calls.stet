@@ -4,13 +4,18 @@ import ./bench { Bench }
 import ./catalog { Published }
 import ./estimate
 import ./handles { Handle, Handles }
+import ./jobs { Jobs }
 import ./protocol { Done, OneHandle, Request, success }
 import ./quantity { Quantity }
 import ./refusal { Refusal }
+import ./simulation { Plan }
 import ./steps { Binary, Source, Unary }
 import ./units
 
-// Returns the lines to send.
+// A seed that the server picks has to survive a client that reads numbers as floats.
+const seed_count = 1 << 48
+
+// Returns the lines to send now. A simulation's reply comes later, from `Jobs`.
 pub fn answer(edit bench: Bench, request: Request) -> Text {
   run(edit bench, request) catch reason { protocol.refusal(request.id, reason) }
 }
@@ -28,6 +33,16 @@ fn run(edit bench: Bench, request: Request) -> Text {
     :exp(call) => success(id, run_unary(edit bench, :exp, call.handle))
     :ln(call) => success(id, run_unary(edit bench, :ln, call.handle))
     :estimate(call) => success(id, estimate.of(bench.get(call.handle), call.unit))
+    :simulate(call) => {
+      seed = call.seed else Random.below(seed_count)
+      plan = Plan.new(bench.get(call.handle), call.trials, seed, call.unit)
+      if Jobs.submit(id, plan) is some(reason) { fail reason }
+      ""
+    }
+    :cancel(call) => {
+      if not Jobs.cancel(call.request) { fail Refusal.unknown_request }
+      protocol.refusal(call.request, :canceled) + success(id, Done {})
+    }
     :release(call) => {
       bench.release(call.handle)
       success(id, Done {})
@@ -59,6 +74,7 @@ fn new_source(handle: Handle, call: protocol.Measure) -> Quantity {
   source = Source {
     value: unit.to_base(call.value),
     uncertainty: unit.to_base(call.uncertainty),
+    distribution: call.distribution,
     label: call.label,
   }
 

@@ -5,7 +5,8 @@ import ./catalog { Name }
 import ./dimension { Exponent }
 import ./handles { Handle }
 import ./refusal { Refusal }
-import ./steps { Label }
+import ./simulation { Trials }
+import ./steps { Distribution, Label }
 
 // The client chooses this, and the reply repeats it.
 pub type RequestId = distinct Int
@@ -24,6 +25,8 @@ pub type Call =
   | exp(OneHandle)
   | ln(OneHandle)
   | estimate(Estimate)
+  | simulate(Simulate)
+  | cancel(Cancel)
   | release(OneHandle)
   | publish(Publish)
   | open(OneName)
@@ -31,10 +34,19 @@ pub type Call =
 
 pub Call is Json { tag = :member("op") }
 
-pub data Measure { value: F64, uncertainty: F64, unit: Text, label: Label = "" }
+pub data Measure {
+  value: F64,
+  uncertainty: F64,
+  unit: Text,
+  distribution: Distribution = :normal,
+  label: Label = "",
+}
+
 pub data Operands { left: Handle, right: Handle }
 pub data Power { handle: Handle, exponent: Exponent }
 pub data Estimate { handle: Handle, unit: Text? }
+pub data Simulate { handle: Handle, unit: Text?, trials: Trials = 1_000_000, seed: Int? }
+pub data Cancel { request: RequestId }
 pub data Publish { name: Name, handle: Handle }
 pub data OneName { name: Name }
 pub data OneHandle is Json { handle: Handle }

@@ -9,4 +9,9 @@ pub table Refusal      | message: Str {
   undefined_trial      | "some of the sources' possible values give no finite result"
   name_taken           | "something is already published under that name"
   unknown_name         | "nothing is published under that name"
+  id_in_use            | "a simulation with this id is still running"
+  too_many_simulations | "this connection has too many simulations running"
+  unknown_request      | "no simulation with that id is running"
+  canceled             | "the simulation was canceled"
+  simulation_stopped   | "the server couldn't finish the simulation"
 }

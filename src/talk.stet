@@ -3,7 +3,9 @@ import net
 import tasks
 import server/listener
 import ./bench { Bench }
+import ./board { Board }
 import ./calls
+import ./jobs { Jobs }
 import ./protocol
 
 const max_line_size = 4096
@@ -17,11 +19,21 @@ pub const options: listener.Options = listener.Options {
   limits: tasks.Limits { cpu: :per_slice(10s), memory: 64 << 20 },
 }
 
+// However the connection ends, its handles are dropped and its simulations are canceled.
 pub fn handle_connection(edit connection: listener.Connection) {
+  changed = tasks.Notify.new()
+  with Jobs = Board.new(changed) {
+    tasks.cancel_when(() => converse(edit connection, changed), () => jobs.work(changed))
+  }
+}
+
+fn converse(edit connection: listener.Connection, changed: tasks.Notify) {
   var bench = Bench.new()
   loop {
+    for reply in Jobs.take_replies() { connection.send(reply) }
+
     connection.mark_idle()  // A shutdown doesn't wait for a connection that is between requests.
-    line = connection.read_line(max_line_size)
+    line = connection.read_line_or(max_line_size, changed, () => Jobs.has_reply()) else continue
     request = protocol.parse(line) catch problem {
       id = protocol.find_id(line)
       connection.send(protocol.failure(id, "bad_request", "{problem}"))

@@ -1,0 +1,46 @@
+// Runs one connection's simulations, while the connection goes on answering quick calls.
+import cores
+import tasks
+import ./board { Board, Job }
+import ./protocol
+import ./refusal { Refusal }
+import ./simulation { Report }
+
+pub shared port Jobs = Board {
+  submit,
+  start_next,
+  is_wanted,
+  finish,
+  cancel,
+  has_reply,
+  take_replies,
+}
+
+// Runs jobs as they're submitted. Canceling this task cancels them all.
+pub fn work(changed: tasks.Notify) {
+  tasks.workers(
+    max_tasks: board.max_simulations,
+    () => changed.wait_for_item(() => Jobs.start_next()),
+    job => {
+      reply = protocol.success(job.request, run(job, changed)) catch reason {
+        protocol.refusal(job.request, reason)
+      }
+
+      Jobs.finish(job.ticket, reply)
+    },
+  )
+}
+
+fn run(job: Job, changed: tasks.Notify) -> Report {
+  report = tasks.isolated(
+    () => tasks.cancel_when(
+      () => cores.compute(() => job.plan.run()),
+      () => { _ = changed.wait_until(() => not Jobs.is_wanted(job.ticket)) },
+    )
+  ) catch tasks.StopReport(stop) {
+    Log.line("a simulation was stopped: {stop}")
+    fail Refusal.simulation_stopped
+  }
+
+  report else fail Refusal.canceled
+}

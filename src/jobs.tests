@@ -1,0 +1,89 @@
+// Simulations, as a client sees them. Work takes no time in these tests, so a request has to be
+// sent along with a simulation to arrive while it's unanswered.
+import json
+import tasks
+import server/scenarios
+import ./client { call, create, measure, outcome, request, send, with_server }
+
+with scenarios
+
+fn simulate_request(id: Int, handle: Int, seed: Int = 1) -> Text {
+  request(id, "simulate", "'handle':{handle},'trials':10000,'seed':{seed}")
+}
+
+// Sends the requests together, and lists the replies in order of id. A report is shown by its seed.
+fn exchange(bench: Str, requests: [Text]) -> List<Text> {
+  send(bench, requests.join(""))
+    .lines()
+    .map(line => {
+      id = Int(protocol.find_id(line) else panic("a reply has no id"))
+      seed = json.try_decode<Report>(outcome(line))?.seed else return "{id} {outcome(line)}"
+      "{id} seed {seed}"
+    })
+    .sorted()
+}
+
+test "a simulation reports in the requested unit, with a seed that repeats it" {
+  with_server(() => {
+    weight =
+      create("a", "measure", "'value':100,'uncertainty':1,'unit':'g','distribution':'rectangular'")
+    fields = "'handle':{weight},'trials':10000,'unit':'mg'"
+    reply = call("a", "simulate", fields)
+    report = json.decode<Report>(reply) catch _ { panic("{reply}") }
+
+    expect report.agrees and report.unit == "mg" and report.trials == 10_000
+    expect report.mean.is_near(100_000.0, 50.0) and report.uncertainty.is_near(1000.0, 30.0)
+    expect report.low.is_near(98_355.0, 30.0) and report.high.is_near(101_645.0, 30.0)
+    expect call("a", "simulate", "{fields},'seed':{report.seed}") == reply
+    expect call("a", "simulate", fields) != reply
+  })
+}
+
+test "a simulation that can't be run is refused" {
+  with_server(() => {
+    root = create("a", "sqrt", "'handle':{measure("a", 1.0, 1.0, "1")}")
+    expect call("a", "simulate", "'handle':{root},'trials':9999") == "bad_request"
+    expect call("a", "simulate", "'handle':{root},'unit':'g'") == "incompatible_units"
+    expect call("b", "simulate", "'handle':{root}") == "unknown_handle"
+    expect call("a", "simulate", "'handle':{root}") == "undefined_trial"
+  })
+}
+
+test "a simulation outlives its handle" {
+  with_server(() => {
+    weight = measure("a", 100.0, 1.0, "g")
+    expect exchange("a", [simulate_request(1, weight), request(2, "release", "'handle':{weight}")])
+      == ["1 seed 1", `2 {}`]
+  })
+}
+
+test "whether a cancel or its simulation wins, each is answered once and the id is free again" {
+  with_server(() => {
+    weight = measure("a", 100.0, 1.0, "g")
+    requests = [
+      simulate_request(1, weight),
+      request(2, "cancel", "'request':1"),
+      simulate_request(1, weight, seed: 2),
+    ]
+    replies = simulate(only: [], () => exchange("a", requests))
+    expect replies == ["1 canceled", "1 seed 2", `2 {}`]
+      or replies == ["1 seed 1", "1 seed 2", "2 unknown_request"]
+    expect send("a", "") == ""
+    expect call("a", "cancel", "'request':1") == "unknown_request"
+  })
+}
+
+test "benches that use the same id at once don't get or cancel each other's simulations" {
+  with_server(() => {
+    (x, y) = (measure("a", 100.0, 1.0, "g"), measure("b", 100.0, 1.0, "g"))
+    (a, b, c) = simulate(
+      only: [],
+      () => tasks.all(
+        () => exchange("a", [simulate_request(1, x, seed: 5)]),
+        () => exchange("b", [simulate_request(1, y, seed: 6)]),
+        () => exchange("c", [request(2, "cancel", "'request':1")]),
+      ),
+    )
+    expect a == ["1 seed 5"] and b == ["1 seed 6"] and c == ["2 unknown_request"]
+  })
+}
