@@ -50,7 +50,8 @@ pub fn Plan.run(self) -> Report {
   var tally = Tally {}
   for batch in 0..batches {
     size = (@trials - tally.trials) / (batches - batch)
-    tally.merge(run_batch(quantity, size, random.stream(@seed, batch)))
+    var rng = random.stream(@seed, batch)
+    tally.merge(run_batch(quantity, size, edit rng))
   }
 
   Report {
@@ -76,7 +77,7 @@ type Tally {
   rounding: F64 = 0.0,
 }
 
-fn run_batch(quantity: Quantity, size: Int, take rng: random.Rng) -> Tally {
+fn run_batch(quantity: Quantity, size: Int, edit rng: random.Rng) -> Tally {
   var trial = Trial.new(quantity), offsets = List<F64>(), rounding = 0.0
   for count in 0..size {
     offsets.push(trial.run(edit rng) - quantity.value)
