@@ -1,15 +1,17 @@
 // The quantities that one connection holds.
 import ./handles { Handle }
 import ./quantity { Quantity }
+import ./quota { Quota }
 import ./refusal { Refusal }
 
-pub type Bench { held: Map<Handle, Frozen<Quantity>> = Map() }
+pub type Bench { held: Map<Handle, Frozen<Quantity>> = Map(), quota: Quota }
 
-pub fn Bench.new() -> Bench { Bench {} }
+pub fn Bench.new(quota: Quota = Quota {}) -> Bench { Bench { quota } }
 
 pub fn Bench.hold(edit self, handle: Handle, take quantity: Frozen<Quantity>) {
   require not @holds(handle)
 
+  @quota.reserve(quantity)
   @held[handle] = quantity
 }
 
@@ -20,5 +22,6 @@ pub fn Bench.get(self, handle: Handle) -> Frozen<Quantity> {
 }
 
 pub fn Bench.release(edit self, handle: Handle) {
-  _ = @held.swap_remove(handle) else fail Refusal.unknown_handle
+  released = @held.swap_remove(handle) else fail Refusal.unknown_handle
+  @quota.give_back(released)
 }

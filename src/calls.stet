@@ -1,5 +1,6 @@
 // Carries out requests. Nothing here waits.
 import shared_state
+import server/config
 import ./bench { Bench }
 import ./catalog { Published }
 import ./estimate
@@ -64,6 +65,7 @@ fn run(edit bench: Bench, request: Request) -> Text {
 }
 
 fn create(edit bench: Bench, make: fn(Handle) -> Quantity fails Refusal) -> OneHandle {
+  if not config.has_memory_for_growth() { fail Refusal.server_full }
   handle = Handles.next()
   bench.hold(handle, Frozen.of(make(handle)))
   OneHandle { handle }

@@ -14,4 +14,7 @@ pub table Refusal      | message: Str {
   unknown_request      | "no simulation with that id is running"
   canceled             | "the simulation was canceled"
   simulation_stopped   | "the server couldn't finish the simulation"
+  too_complex          | "the quantity would take too many steps to calculate"
+  over_quota           | "there's no room until something is released or withdrawn"
+  server_full          | "the server is short of memory"
 }
