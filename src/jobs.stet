@@ -4,7 +4,7 @@ import tasks
 import ./board { Board, Job }
 import ./protocol
 import ./refusal { Refusal }
-import ./simulation { Report }
+import ./simulation { Plan, Report, Tally }
 
 pub shared port Jobs = Board {
   submit,
@@ -19,7 +19,7 @@ pub shared port Jobs = Board {
 // Runs jobs as they're submitted. Canceling this task cancels them all.
 pub fn work(changed: tasks.Notify) {
   tasks.workers(
-    max_tasks: board.max_simulations,
+    max_tasks: tasks.unlimited,  // The board limits them.
     () => changed.wait_for_item(() => Jobs.start_next()),
     job => {
       reply = protocol.success(job.request, run(job, changed)) catch reason {
@@ -34,7 +34,7 @@ pub fn work(changed: tasks.Notify) {
 fn run(job: Job, changed: tasks.Notify) -> Report {
   report = tasks.isolated(
     () => tasks.cancel_when(
-      () => cores.compute(() => job.plan.run()),
+      () => take_turns(job.plan),
       () => { _ = changed.wait_until(() => not Jobs.is_wanted(job.ticket)) },
     )
   ) catch tasks.StopReport(stop) {
@@ -43,4 +43,12 @@ fn run(job: Job, changed: tasks.Notify) -> Report {
   }
 
   report else fail Refusal.canceled
+}
+
+// Returns none if it's canceled. Only so many computations run at once, so a simulation that was
+// one long computation could keep later ones from ever starting.
+fn take_turns(plan: Plan) -> Report? {
+  var tally = Tally.new()
+  while not plan.is_complete(tally) { tally = try cores.compute(() => plan.take_turn(tally)) }
+  plan.report(tally)
 }

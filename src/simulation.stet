@@ -12,6 +12,9 @@ import ./units { Unit }
 // With this many trials, the mean's sampling error is a fifth of `tolerance`.
 const batch_size = 10_000
 
+// A turn ends with the batch that takes it past this many steps, some tens of milliseconds.
+const steps_per_turn = 1_000_000
+
 // The fraction of the estimated uncertainty by which a simulation may differ and still agree.
 const tolerance = 0.05
 
@@ -44,16 +47,26 @@ pub fn Plan.new(
   Plan { quantity, trials, seed, symbol, unit }
 }
 
-pub fn Plan.run(self) -> Report {
-  quantity: Quantity = @quantity
-  batches = @trials / batch_size
-  var tally = Tally {}
-  for batch in 0..batches {
-    size = (@trials - tally.trials) / (batches - batch)
-    var rng = random.stream(@seed, batch)
-    tally.merge(run_batch(quantity, size, edit rng))
+pub fn Plan.is_complete(self, tally: Tally) -> Bool { tally.trials == @trials }
+
+// Runs one turn's batches, and returns the tally with them added.
+pub fn Plan.take_turn(self, before: Tally) -> Tally {
+  var tally = before, steps = 0
+  while steps < steps_per_turn and not @is_complete(tally) {
+    batches_left = @trials / batch_size - tally.batches
+    size = (@trials - tally.trials) / batches_left
+    var rng = random.stream(@seed, tally.batches)
+    tally.merge(run_batch(@quantity, size, edit rng))
+    steps += size * @quantity.recipe.size
   }
 
+  tally
+}
+
+pub fn Plan.report(self, tally: Tally) -> Report {
+  require @is_complete(tally)
+
+  quantity: Quantity = @quantity
   Report {
     agrees: tally.agrees_with(quantity.uncertainty()),
     mean: @unit.from_base(quantity.value + tally.mean),
@@ -68,7 +81,8 @@ pub fn Plan.run(self) -> Report {
 
 // A summary of how far some trials fell from the estimated value. Summing the results themselves
 // would lose a microgram's digits beside a kilogram.
-type Tally {
+pub type Tally {
+  batches: Int = 0,
   trials: Int = 0,
   mean: F64 = 0.0,
   spread: F64 = 0.0,  // the root of the sum of squared distances from the mean
@@ -76,6 +90,8 @@ type Tally {
   high: F64 = 0.0,
   rounding: F64 = 0.0,
 }
+
+pub fn Tally.new() -> Tally { Tally {} }
 
 fn run_batch(quantity: Quantity, size: Int, edit rng: random.Rng) -> Tally {
   var trial = Trial.new(quantity), offsets = List<F64>(), rounding = 0.0
@@ -90,7 +106,7 @@ fn run_batch(quantity: Quantity, size: Int, edit rng: random.Rng) -> Tally {
   spread = numbers.root_sum_square(offsets.map(offset => offset - mean))
   some([low, high]) = sorted.quantiles(offsets, [unbiased(0.025, size), unbiased(0.975, size)])
     else panic("the difference of two finite numbers isn't NaN")
-  Tally { trials: size, mean, spread, low, high, rounding }
+  Tally { batches: 1, trials: size, mean, spread, low, high, rounding }
 }
 
 // On average, the kth of n sorted draws has k / (n + 1) of the distribution below it. `quantiles`
@@ -106,6 +122,7 @@ fn Tally.merge(edit self, batch: Tally) {
   @low += (batch.low - @low) * weight
   @high += (batch.high - @high) * weight
   @rounding = max(@rounding, batch.rounding)
+  @batches += batch.batches
   @trials += batch.trials
 }
 

@@ -18,7 +18,10 @@ fn apply(function: Unary, operand: Quantity) -> Quantity {
 }
 
 fn sample(subject: Quantity, trials: Trials = 100_000, seed: Int = 1) -> Report {
-  Plan.new(Frozen.of(subject), trials, seed, none).run()
+  plan = Plan.new(Frozen.of(subject), trials, seed, none)
+  var tally = Tally.new()
+  while not plan.is_complete(tally) { tally = plan.take_turn(tally) }
+  plan.report(tally)
 }
 
 test "each distribution has the stated uncertainty, and its own 95% interval" {
@@ -96,4 +99,12 @@ test "merged batches have the mean and spread of all their trials" {
   var tally = Tally { trials: 2, mean: 2.0, spread: 2.0.sqrt() }   // 1 and 3
   tally.merge(Tally { trials: 3, mean: 7.0, spread: 8.0.sqrt() })  // 5, 7 and 9
   expect tally.mean == 5.0 and tally.standard_deviation().is_near(10.0.sqrt(), 1e-14)
+}
+
+test "a long simulation takes several turns, each with new draws" {
+  plan = Plan.new(Frozen.of(measure(0.0, 1.0)), 2_000_000, 1, none)
+  first = plan.take_turn(Tally.new())
+  second = plan.take_turn(first)
+  expect not plan.is_complete(first) and plan.is_complete(second)
+  expect not second.mean.is_near(first.mean, 1e-9)
 }

@@ -7,7 +7,7 @@ import settings
 import tasks
 import server/listener
 
-// The listener's reader waits this long for a reply. An endless simulation would take hours.
+// How long a client waits for a reply, which is far less than the endless simulations would take.
 const patience = 60s
 
 type Client { socket: net.Conn, lines: listener.Connection }
@@ -69,9 +69,9 @@ fn check_estimate(edit client: Client, largest: Int) {
   }
 }
 
-fn start_endless_simulations(edit client: Client, largest: Int) {
+fn start_endless_simulations(edit client: Client, handle: Int) {
   for id in 1..=9 {
-    client.send(id, "simulate", "'handle':{largest},'trials':1000000000")
+    client.send(id, "simulate", "'handle':{handle},'trials':1000000000")
   }
 
   check_refused(client.receive(9), "too_many_simulations")
@@ -99,6 +99,19 @@ fn check_step_quota(port: net.Port) {
   check_refused(client.call("measure", reading), "over_quota")
 }
 
+// Here there are far more endless simulations than the server can run at once.
+fn check_crowd(port: net.Port) {
+  var crowd = List<Client>(), latecomer = Client.new(port)
+  for _ in 0..20 {
+    var client = Client.new(port)
+    start_endless_simulations(edit client, client.create("measure", reading))
+    crowd.push(client)
+  }
+
+  check_simulation(edit latecomer, latecomer.create("measure", reading))
+  for edit client in crowd { _ = client.create("measure", reading) }
+}
+
 fn main() {
   program = Env.get("PROGRAM") else panic("PROGRAM isn't set")
   port = settings.port("PORT") else panic("PORT isn't set")
@@ -112,6 +125,7 @@ fn main() {
   _ = busy.call("publish", "'name':'largest','handle':{largest}")
   check_handle_quota(port)
   check_step_quota(port)
+  check_crowd(port)
 
   // Neither this bench's quick calls nor another's simulation have to wait for these to end.
   start_endless_simulations(edit busy, largest)
