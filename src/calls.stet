@@ -16,6 +16,10 @@ import ./units
 // A seed that the server picks has to survive a client that reads numbers as floats.
 const seed_count = 1 << 48
 
+// This allows for a label in which every byte is escaped, and for copies of the reply.
+const memory_per_source = 4 << 10
+const small_reply_memory = 1 << 20
+
 // Returns the lines to send now. A simulation's reply comes later, from `Jobs`.
 pub fn answer(edit bench: Bench, request: Request) -> Text {
   run(edit bench, request) catch reason { protocol.refusal(request.id, reason) }
@@ -33,7 +37,11 @@ fn run(edit bench: Bench, request: Request) -> Text {
     :sqrt(call) => success(id, run_unary(edit bench, :sqrt, call.handle))
     :exp(call) => success(id, run_unary(edit bench, :exp, call.handle))
     :ln(call) => success(id, run_unary(edit bench, :ln, call.handle))
-    :estimate(call) => success(id, estimate.of(bench.get(call.handle), call.unit))
+    :estimate(call) => {
+      held = bench.get(call.handle)
+      check_memory_for_breakdown(held)
+      success(id, estimate.of(held, call.unit))
+    }
     :simulate(call) => {
       seed = call.seed else Random.below(seed_count)
       plan = Plan.new(bench.get(call.handle), call.trials, seed, call.unit)
@@ -91,4 +99,13 @@ fn run_binary(edit bench: Bench, operation: Binary, call: protocol.Operands) -> 
 fn run_unary(edit bench: Bench, function: Unary, operand_handle: Handle) -> OneHandle {
   operand = bench.get(operand_handle)
   create(edit bench, handle => quantity.apply(handle, function, operand))
+}
+
+// Near the process's memory limit, building a large reply would end the connection, and the bench
+// would lose its handles. There's always room for a small one.
+fn check_memory_for_breakdown(held: Quantity) {
+  bytes = held.contributions.size * memory_per_source
+  if bytes > small_reply_memory and not config.has_memory_for_growth(bytes) {
+    fail Refusal.server_full
+  }
 }
