@@ -11,6 +11,12 @@ pub fn Bench.new(quota: Quota = Quota {}) -> Bench { Bench { quota } }
 pub fn Bench.hold(edit self, handle: Handle, take quantity: Frozen<Quantity>) {
   require not @holds(handle)
 
+  claim every other: Handle {
+    other == handle or identical(@held.get(other), (old @held).get(other))
+  }
+
+  claim succeeds == @holds(handle)
+
   @quota.reserve(quantity)
   @held[handle] = quantity
 }
@@ -22,6 +28,13 @@ pub fn Bench.get(self, handle: Handle) -> Frozen<Quantity> {
 }
 
 pub fn Bench.release(edit self, handle: Handle) {
+  // **Releasing.** Every other handle keeps exactly the quantity that it had, with all its sources.
+  claim every other: Handle {
+    other == handle or identical(@held.get(other), (old @held).get(other))
+  }
+
+  claim succeeds == old @holds(handle) and not @holds(handle)
+
   released = @held.swap_remove(handle) else fail Refusal.unknown_handle
   @quota.give_back(released)
 }

@@ -10,6 +10,18 @@ pub data Estimate is Json { value: F64, uncertainty: F64, unit: Text, breakdown:
 pub data Entry { source: Handle, label: Text, contribution: F64, share: F64 }
 
 pub fn of(quantity: Quantity, requested_unit: Text?) -> Estimate {
+  // **Breakdown.** Each source is listed once.
+  claim if succeeds { result.breakdown.size == quantity.contributions.size }
+  claim if succeeds {
+    every source, _ in quantity.contributions {
+      result.breakdown.any(entry => entry.source == source)
+    }
+  }
+
+  // An exact zero is reported as one, in any unit.
+  claim if succeeds and quantity.value == 0.0 { result.value == 0.0 }
+  claim if succeeds and quantity.uncertainty() == 0.0 { result.uncertainty == 0.0 }
+
   (symbol, unit) = units.for_report(quantity.dimension, requested_unit)
   uncertainty = quantity.uncertainty()
   var breakdown = quantity.contributions.map((source, contribution) => Entry {

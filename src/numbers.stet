@@ -3,6 +3,8 @@ import math
 // The square root of the sum of squares. It scales by the largest item first, since squaring a very
 // small or very large number would give zero or infinity.
 pub fn root_sum_square(items: [F64]) -> F64 {
+  claim if items.all(item => item == 0.0) { result == 0.0 }
+
   var largest = 0.0
   for item in items {
     if item.abs() > largest { largest = item.abs() }

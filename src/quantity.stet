@@ -17,10 +17,14 @@ pub type Quantity {
   pub readonly recipe: Map<Handle, Step<Handle>>,
   pub readonly last_step: Handle,
 }
+  claim @value.is_finite()
+  claim every _, contribution in @contributions { contribution.is_finite() }
 
 // Creates a new source of error, which is independent of all others and is known by `id`. With no
 // uncertainty it's an exact constant.
 pub fn measure(id: Handle, source: Source, dimension: Dimension) -> Quantity {
+  require source.value.is_finite(), source.uncertainty.is_finite()
+
   if source.uncertainty < 0.0 { fail Refusal.negative_uncertainty }
 
   var contributions = Map<Handle, F64>(), recipe = Map<Handle, Step<Handle>>()
@@ -35,6 +39,32 @@ pub fn measure(id: Handle, source: Source, dimension: Dimension) -> Quantity {
 }
 
 pub fn combine(id: Handle, operation: Binary, left: Quantity, right: Quantity) -> Quantity {
+  // **Units.** A sum or a difference is refused for its units exactly when their dimensions differ.
+  claim if operation is :add | :subtract {
+    (fails :incompatible_units) == (left.dimension != right.dimension)
+  }
+
+  // **Sources.** The result has every source of either operand, and no other.
+  claim if succeeds {
+    every source: Handle {
+      result.contributions.has(source)
+        == (left.contributions.has(source) or right.contributions.has(source))
+    }
+  }
+
+  // **Shared errors.** A source's two contributions add in a sum, and cancel in a difference.
+  claim if succeeds and operation is :add {
+    every source, total in result.contributions {
+      total == left.contribution(source) + right.contribution(source)
+    }
+  }
+
+  claim if succeeds and operation is :subtract {
+    every source, total in result.contributions {
+      total == left.contribution(source) - right.contribution(source)
+    }
+  }
+
   dimension = operation.dimension(left.dimension, right.dimension)
   value = finite(operation.value(left.value, right.value))
 
@@ -60,6 +90,12 @@ pub fn combine(id: Handle, operation: Binary, left: Quantity, right: Quantity) -
 }
 
 pub fn apply(id: Handle, function: Unary, operand: Quantity) -> Quantity {
+  claim if succeeds {
+    every source: Handle {
+      result.contributions.has(source) == operand.contributions.has(source)
+    }
+  }
+
   dimension = function.dimension(operand.dimension)
   value = finite(function.value(operand.value))
 
@@ -86,4 +122,12 @@ pub fn Quantity.uncertainty(self) -> F64 { numbers.root_sum_square(@contribution
 pub fn Quantity.label_of(self, id: Handle) -> Text {
   some(:source(source)) = @recipe.get(id) else panic("each contribution has a source in the recipe")
   source.label
+}
+
+// **Zero.** A quantity minus itself is exactly zero, with zero uncertainty.
+pub fn minus_itself_is_zero(id: Handle, quantity: Quantity) -> Bool {
+  claim succeeds and result
+
+  difference = combine(id, :subtract, quantity, quantity)
+  difference.value == 0.0 and difference.uncertainty() == 0.0
 }
