@@ -124,3 +124,10 @@ test "a function is refused where it has no unit, value or slope" {
     expect try_function("power", 1.0, 0.0, "1", ",'exponent':100") == "bad_request"
   })
 }
+
+test "the root of an uncertain zero's square is refused, and not passed off as exact" {
+  with_server(() => {
+    offset = measure("a", 0.0, 1.0, "m")
+    expect call("a", "sqrt", "'handle':{combine("a", "multiply", offset, offset)}") == "undefined"
+  })
+}

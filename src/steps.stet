@@ -77,8 +77,6 @@ pub fn Unary.value(self, operand: F64) -> F64 {
 
 // How far the result moves, to first order, when the operand is off by `error`.
 pub fn Unary.error(self, operand: F64, error: F64) -> F64 {
-  if error == 0.0 { return 0.0 }  // This holds even where the slope is infinite, as at sqrt(0).
-
   match self {
     :power(0) => 0.0
     :power(exponent) => F64(exponent) * operand.powi(exponent - 1) * error
