@@ -58,6 +58,7 @@ fn run(edit bench: Bench, request: Request) -> Text {
     }
     :publish(call) => {
       held = bench.get(call.handle)
+      check_memory()
       shared_state.change(Published, (published, _) => published.publish(call.name, held))
       success(id, Done {})
     }
@@ -73,7 +74,7 @@ fn run(edit bench: Bench, request: Request) -> Text {
 }
 
 fn create(edit bench: Bench, make: fn(Handle) -> Quantity fails Refusal) -> OneHandle {
-  if not config.has_memory_for_growth() { fail Refusal.server_full }
+  check_memory()
   handle = Handles.next()
   bench.hold(handle, Frozen.of(make(handle)))
   OneHandle { handle }
@@ -101,11 +102,14 @@ fn run_unary(edit bench: Bench, function: Unary, operand_handle: Handle) -> OneH
   create(edit bench, handle => quantity.apply(handle, function, operand))
 }
 
-// Near the process's memory limit, building a large reply would end the connection, and the bench
-// would lose its handles. There's always room for a small one.
+// Near the process's memory limit, a call that took more would end the connection, and the bench
+// would lose its handles.
+fn check_memory(bytes: Int = 0) {
+  if not config.has_memory_for_growth(bytes) { fail Refusal.server_full }
+}
+
+// There's always room for a small reply, so a bench can still read its results on a full server.
 fn check_memory_for_breakdown(held: Quantity) {
   bytes = held.contributions.size * memory_per_source
-  if bytes > small_reply_memory and not config.has_memory_for_growth(bytes) {
-    fail Refusal.server_full
-  }
+  if bytes > small_reply_memory { check_memory(bytes) }
 }
