@@ -20,11 +20,19 @@ type Entry { job: Job, stage: Stage }
 
 // `changed` is woken whenever there's a job to start, a job to stop or a reply to send.
 pub type Board { changed: tasks.Notify, entries: List<Entry> = [], last_ticket: Int = 0 }
+  claim @entries.size <= max_simulations
+  claim every i, first in @entries {
+    every j, second in @entries { i == j or first.job.request != second.job.request }
+  }
+
+fn Board.has_request(self, request: RequestId) -> Bool {
+  @entries.any(entry => entry.job.request == request)
+}
 
 pub fn Board.new(changed: tasks.Notify) -> Board { Board { changed } }
 
 pub fn Board.submit(edit self, request: RequestId, take plan: Plan) -> Refusal? {
-  if @entries.any(entry => entry.job.request == request) { return :id_in_use }
+  if @has_request(request) { return :id_in_use }
   if @entries.size >= max_simulations { return :too_many_simulations }
 
   @last_ticket += 1
@@ -45,6 +53,8 @@ pub fn Board.is_wanted(self, ticket: Int) -> Bool {
 
 // The reply is dropped if the job has been canceled.
 pub fn Board.finish(edit self, ticket: Int, take reply: Text) {
+  claim if not old @is_wanted(ticket) { identical(@entries, old @entries) }
+
   edit entry = @entries.first_where(each => each.job.ticket == ticket) else return
   entry.stage = :finished(reply)
   @changed.wake_all()
@@ -52,6 +62,9 @@ pub fn Board.finish(edit self, ticket: Int, take reply: Text) {
 
 // Returns false if no simulation with this id is waiting for its answer.
 pub fn Board.cancel(edit self, request: RequestId) -> Bool {
+  // **Canceling.** Nothing of a canceled request is left to be answered later.
+  claim result == old @has_request(request) and not @has_request(request)
+
   at = @entries.find_where(entry => entry.job.request == request) else return false
   _ = @entries.remove(at)
   @changed.wake_all()

@@ -18,20 +18,29 @@ pub fn of(quantity: Quantity, requested_unit: Text?) -> Estimate {
     }
   }
 
+  // The largest contribution comes first.
+  claim if succeeds {
+    every at in 1..result.breakdown.size {
+      quantity.contribution(result.breakdown[at - 1].source).abs()
+        >= quantity.contribution(result.breakdown[at].source).abs()
+    }
+  }
+
   // An exact zero is reported as one, in any unit.
   claim if succeeds and quantity.value == 0.0 { result.value == 0.0 }
   claim if succeeds and quantity.uncertainty() == 0.0 { result.uncertainty == 0.0 }
 
   (symbol, unit) = units.for_report(quantity.dimension, requested_unit)
   uncertainty = quantity.uncertainty()
-  var breakdown = quantity.contributions.map((source, contribution) => Entry {
-    source,
-    label: quantity.label_of(source),
-    contribution: unit.from_base(contribution),
-    share: if uncertainty == 0.0 { 0.0 } else { (contribution / uncertainty).powi(2) },
+  breakdown = rank_sources(quantity).map(source => {
+    contribution = quantity.contribution(source)
+    Entry {
+      source,
+      label: quantity.label_of(source),
+      contribution: unit.from_base(contribution),
+      share: if uncertainty == 0.0 { 0.0 } else { (contribution / uncertainty).powi(2) },
+    }
   })
-
-  breakdown.sort_by(entry => (-entry.contribution.abs(), Int(entry.source)))
 
   Estimate {
     value: unit.from_base(quantity.value),
@@ -39,4 +48,15 @@ pub fn of(quantity: Quantity, requested_unit: Text?) -> Estimate {
     unit: symbol,
     breakdown,
   }
+}
+
+// The largest contribution comes first, and in a tie the older source does.
+fn rank_sources(quantity: Quantity) -> List<Handle> {
+  claim is_permutation(result, quantity.contributions.keys())
+  claim every at in 1..result.size {
+    quantity.contribution(result[at - 1]).abs() >= quantity.contribution(result[at]).abs()
+  }
+
+  quantity.contributions.keys()
+    .sorted_by(source => (-quantity.contribution(source).abs(), Int(source)))
 }

@@ -114,7 +114,7 @@ fn finite(number: F64) -> F64 {
   number
 }
 
-fn Quantity.contribution(self, source: Handle) -> F64 { @contributions.get(source) else 0.0 }
+pub fn Quantity.contribution(self, source: Handle) -> F64 { @contributions.get(source) else 0.0 }
 
 // The combined standard uncertainty.
 pub fn Quantity.uncertainty(self) -> F64 { numbers.root_sum_square(@contributions.values()) }
