@@ -14,3 +14,16 @@
 5. A breakdown lists every source once, largest first.
 6. A simulation never holds up a quick call, can be canceled, and is answered once.
 7. No bench can use or release another's handles.
+
+## Other rules
+- Numbers are 64-bit floats, so a value has about 16 digits, and a product below about 1e-308 fades to zero. One that overflows is refused.
+- A source that has canceled stays in the breakdown, with a contribution of 0. In a tie, the older source comes first.
+- `exp` and `ln` need a plain number, and `sqrt` a unit whose exponents are all even. The root of zero is refused unless it has no sources.
+- A unit with `*` after `/` is refused as ambiguous.
+- Handle numbers aren't consecutive, and aren't used again until the server restarts.
+- A published name outlives its publisher's connection, and has to be withdrawn before it's used again. Withdrawing it leaves open handles alone.
+- A simulation fails if any step of any trial has no finite value, even a step that would cancel later.
+- A simulation's verdict also allows for floating-point rounding. Its 95% interval is averaged over batches of 10,000 to 19,999 trials.
+- A simulation goes on after its handle is released. A shutdown ends it, with `shutting_down` in place of its reply.
+- A silent connection is kept indefinitely. One that stalls for a minute inside a line is closed, and so is one that sends a line that's too long or has no `id`.
+- When memory is short, new handles, new names and estimates with over 256 sources get `server_full`, and the bench keeps what it holds.
