@@ -3,7 +3,8 @@
 import json
 import tasks
 import server/scenarios
-import ./client { call, create, measure, outcome, request, send, with_server }
+import ./client { call, combine, create, measure, outcome, request, send, with_server }
+import ./estimate { Estimate }
 
 with scenarios
 
@@ -36,6 +37,36 @@ test "a simulation reports in the requested unit, with a seed that repeats it" {
     expect report.low.is_near(98_355.0, 30.0) and report.high.is_near(101_645.0, 30.0)
     expect call("a", "simulate", "{fields},'seed':{report.seed}") == reply
     expect call("a", "simulate", fields) != reply
+  })
+}
+
+// A density in kg/m^3 that's equally likely to be anywhere within `limit` of `value`.
+fn measure_density(value: F64, limit: F64) -> Int {
+  fields = "'value':{value},'uncertainty':{limit / 3.0.sqrt()},'unit':'kg/m^3'"
+  create("a", "measure", "{fields},'distribution':'rectangular'")
+}
+
+fn reciprocal(handle: Int) -> Int { create("a", "power", "'handle':{handle},'exponent':-1") }
+
+// Both factors of the buoyancy are zero, so to first order none of the densities matters.
+test "a mass calibration's estimate misses the air's buoyancy, and its simulation disagrees" {
+  with_server(() => {
+    mass = combine("a", "add", measure("a", 100_000.0, 0.05, "mg"), measure("a", 1.234, 0.02, "mg"))
+    air = combine("a", "subtract", measure_density(1.2, 0.1), measure("a", 1.2, 0.0, "kg/m^3"))
+    (weight, reference) = (measure_density(8000.0, 1000.0), measure_density(8000.0, 50.0))
+    volume = combine("a", "subtract", reciprocal(weight), reciprocal(reference))
+    factor = combine("a", "add", measure("a", 1.0, 0.0, "1"), combine("a", "multiply", air, volume))
+    corrected = combine("a", "multiply", mass, factor)
+    excess = combine("a", "subtract", corrected, measure("a", 100.0, 0.0, "g"))
+
+    fields = "'handle':{excess},'unit':'mg'"
+    quick = json.try_decode<Estimate>(call("a", "estimate", fields)) else panic("no estimate")
+    report = json.try_decode<Report>(call("a", "simulate", "{fields},'trials':50000,'seed':1"))
+      else panic("no report")
+
+    expect quick.value.is_near(1.234, 1e-9) and quick.uncertainty.is_near(0.0539, 0.00005)
+    expect report.mean.is_near(1.234, 0.001) and report.uncertainty.is_near(0.0754, 0.001)
+    expect not report.agrees
   })
 }
 

@@ -65,6 +65,13 @@ test "rounding isn't taken for disagreement when every error cancels" {
   expect report.uncertainty > 0.0 and report.agrees
 }
 
+test "a disagreement only a little larger than rounding is noticed" {
+  // The square's spread is 1.4e-14 of `size`, which is about sixty of its last bits.
+  size = each(1e-30, 1.0, 1e30)
+  (large, square) = (measure(size, size / 1e3), apply(:power(2), measure(0.0, 1e-7 * size.sqrt())))
+  expect not sample(combine(:subtract, combine(:add, large, square), large), 10_000).agrees
+}
+
 test "a square at zero has an uncertainty that the estimate misses, however small" {
   spread = each(1.0, 1e-100)
   square = apply(:power(2), measure(0.0, spread))
@@ -107,4 +114,22 @@ test "a long simulation takes several turns, each with new draws" {
   second = plan.take_turn(first)
   expect not plan.is_complete(first) and plan.is_complete(second)
   expect not second.mean.is_near(first.mean, 1e-9)
+}
+
+// The allowance for rounding in one trial, as a multiple of the last bit of 1.
+fn rounding_of(subject: Quantity) -> F64? {
+  var one = Trial.new(subject), rng = random.new(1)
+  _ = one.run(edit rng)
+  (try one.rounding()) / F64.epsilon()
+}
+
+test "each step is allowed an error in its last bit, scaled by its effect on the result" {
+  // These are too certain for a draw to change them.
+  (x, y) = (measure(16.0, 1e-30), measure(2.0, 1e-30))
+  expect rounding_of(x) == 16.0
+  expect rounding_of(combine(:subtract, x, y)) == 16.0 + 2.0 + 14.0
+  expect rounding_of(combine(:subtract, x, x)) == 0.0
+  expect rounding_of(combine(:multiply, x, y)) == 3.0 * 32.0
+  expect rounding_of(combine(:divide, x, y)) == 3.0 * 8.0
+  expect rounding_of(apply(:sqrt, x)) == 2.0 + 4.0
 }
