@@ -133,3 +133,14 @@ test "each step is allowed an error in its last bit, scaled by its effect on the
   expect rounding_of(combine(:divide, x, y)) == 3.0 * 8.0
   expect rounding_of(apply(:sqrt, x)) == 2.0 + 4.0
 }
+
+test "large constants that cancel don't excuse a disagreement" {
+  nothing = combine(:subtract, measure(1e20, 0.0), measure(1e20, 0.0))
+  expect not sample(combine(:add, apply(:power(2), measure(0.0, 1.0)), nothing), 10_000).agrees
+}
+
+test "the root of an exact zero doesn't take away the allowance for rounding" {
+  (x, y) = (measure(0.1, 0.001), measure(0.1, 0.003))
+  canceled = combine(:subtract, combine(:subtract, combine(:add, x, y), x), y)
+  expect sample(combine(:add, canceled, apply(:sqrt, measure(0.0, 0.0))), 10_000).agrees
+}

@@ -46,9 +46,12 @@ pub fn Trial.run(edit self, edit rng: Rng) -> F64 {
 // from the result to find how much each step matters, and allows each an error in its last bit.
 // Returns none if the result is infinitely sensitive to some step.
 pub fn Trial.rounding(self) -> F64? {
+  varies = @varying_steps()
   var weights = List.filled(@steps.size, 0.0), total = 0.0
   weights[@result_at] = F64.epsilon()
   for at, step in reverse @steps {
+    if not varies[at] { continue }  // It's rounded just as it was in the estimate.
+
     weight = weights[at]
     total += (weight * @values[at]).abs()
     match step {
@@ -62,4 +65,19 @@ pub fn Trial.rounding(self) -> F64? {
   }
 
   if total.is_finite() { total } else { none }
+}
+
+// For each step, whether it has a source behind it.
+fn Trial.varying_steps(self) -> List<Bool> {
+  var varies = List<Bool>()
+  for step in @steps {
+    varies.push(match step {
+      :constant(_) => false
+      :source(_) => true
+      :unary(_, operand) => varies[operand]
+      :binary(_, left, right) => varies[left] or varies[right]
+    })
+  }
+
+  varies
 }
