@@ -4,7 +4,12 @@ import json
 import tasks
 import server/scenarios
 import ./client { call, combine, create, measure, outcome, request, send, with_server }
+import ./dimension { dimensionless }
 import ./estimate { Estimate }
+import ./handles { Handle }
+import ./protocol { RequestId }
+import ./quantity
+import ./steps { Source }
 
 with scenarios
 
@@ -117,4 +122,19 @@ test "benches that use the same id at once don't get or cancel each other's simu
     )
     expect a == ["1 seed 5"] and b == ["1 seed 6"] and c == ["2 unknown_request"]
   })
+}
+
+// Runs a job that's canceled as soon as it waits for its first turn.
+fn run_and_cancel(changed: tasks.Notify) -> Report {
+  weight = quantity.measure(Handle(1), Source { value: 1.0, uncertainty: 1.0 }, dimensionless)
+  expect Jobs.submit(RequestId(1), Plan.new(Frozen.of(weight), 2_000_000, 1, none)) is none
+  job = Jobs.start_next() else panic("a job is waiting")
+  (report, _) = tasks.all(() => run(job, changed), () => Jobs.cancel(RequestId(1)))
+  report
+}
+
+// A client gets `canceled` whether or not the work stops, so this looks at the job itself.
+test "a canceled job stops before it has run all its trials" {
+  changed = tasks.Notify.new()
+  with Jobs = Board.new(changed) { expect run_and_cancel(changed) fails :canceled }
 }

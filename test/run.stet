@@ -1,49 +1,7 @@
 // Runs the built server, for what a simulated one can't show: simulations that really take time,
-// and the largest sizes. The program's path is in PROGRAM, and a free port is in PORT.
-import exec
-import json
+// and the largest sizes.
 import net
-import settings
-import tasks
-import server/listener
-
-// How long a client waits for a reply, which is far less than the endless simulations would take.
-const patience = 60s
-
-type Client { socket: net.Conn, lines: listener.Connection }
-
-fn Client.new(port: net.Port) -> Client {
-  socket = net.connect("127.0.0.1", port)
-  Client { lines: listener.wrap_outgoing(socket.id(), patience), socket }
-}
-
-// `fields` is the rest of the request's JSON, with ' in place of ".
-fn Client.send(edit self, id: Int, op: Str, fields: Str) {
-  @lines.send("\{'id':{id},'op':'{op}',{fields}}\n".replace("'", "\""))
-}
-
-fn Client.receive(edit self, id: Int) -> json.Doc {
-  reply = json.parse(@lines.read_line(16 << 20))
-  if reply.at("id").as_int() != id { panic("expected a reply to {id}: {reply.root().json()}") }
-  reply
-}
-
-fn Client.call(edit self, op: Str, fields: Str) -> json.Doc {
-  @send(0, op, fields)
-  @receive(0)
-}
-
-fn Client.create(edit self, op: Str, fields: Str) -> Int {
-  @call(op, fields).at("result").at("handle").int()
-}
-
-fn check_refused(reply: json.Doc, code: Str) {
-  if reply.at("error").at("code").as_text() != code {
-    panic("expected {code}: {reply.root().json()}")
-  }
-}
-
-const reading: Text = "'value':1,'uncertainty':0.5,'unit':'kg','label':'{"x".repeat(200)}'"
+import ./harness { Client, check_refused, reading, start_endless_simulations }
 
 // Builds a quantity of 10,000 steps, which is twice the sum of 5,000 readings.
 fn build_largest(edit client: Client) -> Int {
@@ -67,15 +25,6 @@ fn check_estimate(edit client: Client, largest: Int) {
       or estimate.at("breakdown").items().count() != 5000 {
     panic("the largest quantity's estimate is wrong")
   }
-}
-
-fn start_endless_simulations(edit client: Client, handle: Int) {
-  for id in 1..=9 {
-    client.send(id, "simulate", "'handle':{handle},'trials':1000000000")
-  }
-
-  check_refused(client.receive(9), "too_many_simulations")
-  _ = tasks.sleep(200ms)
 }
 
 fn check_simulation(edit client: Client, handle: Int) {
@@ -113,13 +62,7 @@ fn check_crowd(port: net.Port) {
 }
 
 fn main() {
-  program = Env.get("PROGRAM") else panic("PROGRAM isn't set")
-  port = settings.port("PORT") else panic("PORT isn't set")
-  command = exec.any_program(program, ["--listen", "127.0.0.1:{port}"])
-  :started(server) = exec.start(command, exec.Start { output: :pipe, error: :inherit })
-    else panic("the server didn't start")
-  if Exec.stream(server, :output)?.next() is none { panic("the server didn't start") }
-
+  (server, port) = harness.start_server()
   var busy = Client.new(port), other = Client.new(port)
   largest = build_largest(edit busy)
   _ = busy.call("publish", "'name':'largest','handle':{largest}")
@@ -131,15 +74,10 @@ fn main() {
   start_endless_simulations(edit busy, largest)
   check_estimate(edit busy, largest)
   check_simulation(edit other, other.create("measure", reading))
-  for id in 1..=8 {
-    busy.send(0, "cancel", "'request':{id}")
-    check_refused(busy.receive(id), "canceled")
-    _ = busy.receive(0)
-  }
-
+  harness.cancel_endless_simulations(edit busy)
   check_simulation(edit busy, largest)
 
   start_endless_simulations(edit busy, largest)
-  if exec.stop(server, :term, 10s) is not :exited(0) { panic("the server didn't stop cleanly") }
-  check_refused(json.parse(busy.lines.read_line(1000)), "shutting_down")
+  harness.stop_server(server)
+  check_refused(busy.receive(none), "shutting_down")
 }

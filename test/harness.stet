@@ -1,0 +1,78 @@
+// What the scripts share: starting the built server, and a client for it.
+import exec
+import json
+import net
+import settings
+import tasks
+import server/listener
+
+// The program's path is in PROGRAM, and a free port is in PORT.
+pub fn start_server(take variables: List<exec.EnvVar> = []) -> (exec.Child, net.Port) {
+  program = Env.get("PROGRAM") else panic("PROGRAM isn't set")
+  port = settings.port("PORT") else panic("PORT isn't set")
+  command = exec.any_program(program, ["--listen", "127.0.0.1:{port}"])
+  options = exec.Start { output: :pipe, error: :inherit, settings: variables }
+  :started(server) = exec.start(command, options) else panic("the server didn't start")
+  if Exec.stream(server, :output)?.next() is none { panic("the server didn't start") }
+  (server, port)
+}
+
+pub fn stop_server(server: exec.Child) {
+  if exec.stop(server, :term, 10s) is not :exited(0) { panic("the server didn't stop cleanly") }
+}
+
+// How long a client waits for a reply, which is far less than the endless simulations would take.
+const patience = 60s
+
+pub type Client { socket: net.Conn, lines: listener.Connection }
+
+pub fn Client.new(port: net.Port) -> Client {
+  socket = net.connect("127.0.0.1", port)
+  Client { lines: listener.wrap_outgoing(socket.id(), patience), socket }
+}
+
+// `fields` is the rest of the request's JSON, with ' in place of ".
+pub fn Client.send(edit self, id: Int, op: Str, fields: Str) {
+  @lines.send("\{'id':{id},'op':'{op}',{fields}}\n".replace("'", "\""))
+}
+
+// A connection's last line has no id.
+pub fn Client.receive(edit self, id: Int?) -> json.Doc {
+  reply = json.parse(@lines.read_line(16 << 20))
+  if reply.at("id").as_int() != id { panic("a reply has the wrong id: {reply.root().json()}") }
+  reply
+}
+
+pub fn Client.call(edit self, op: Str, fields: Str) -> json.Doc {
+  @send(0, op, fields)
+  @receive(0)
+}
+
+pub fn Client.create(edit self, op: Str, fields: Str) -> Int {
+  @call(op, fields).at("result").at("handle").int()
+}
+
+pub fn check_refused(reply: json.Doc, code: Str) {
+  if reply.at("error").at("code").as_text() != code {
+    panic("expected {code}: {reply.root().json()}")
+  }
+}
+
+pub const reading: Text = "'value':1,'uncertainty':0.5,'unit':'kg','label':'{"x".repeat(200)}'"
+
+pub fn start_endless_simulations(edit client: Client, handle: Int) {
+  for id in 1..=9 {
+    client.send(id, "simulate", "'handle':{handle},'trials':1000000000")
+  }
+
+  check_refused(client.receive(9), "too_many_simulations")
+  _ = tasks.sleep(200ms)
+}
+
+pub fn cancel_endless_simulations(edit client: Client) {
+  for id in 1..=8 {
+    client.send(0, "cancel", "'request':{id}")
+    check_refused(client.receive(id), "canceled")
+    _ = client.receive(0)
+  }
+}
