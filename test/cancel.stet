@@ -9,8 +9,6 @@ import ./harness { Client, reading }
 fn ticks_used(server: exec.Child) -> Int {
   status = io.read_text("/proc/{Exec.pid(server)}/stat")
   fields = (status.cut_last(')').1 else panic("the status has no name")).words().list()
-
-  // user and system
   user_and_system = fields[11..=12]
   user_and_system.sum(field => field.to_int() else panic("a time isn't a number"))
 }
@@ -28,11 +26,8 @@ fn expect_load(server: exec.Child, complaint: Str, is_expected: fn(Int) -> Bool)
 
 // A billion trials of a hundred sources take many minutes, so these can't just run to their end.
 fn start_busy_bench(server: exec.Child, port: net.Port) -> Client {
-  var client = Client.new(port), total = client.create("measure", reading)
-  for _ in 1..100 {
-    total = client.create("add", "'left':{total},'right':{client.create("measure", reading)}")
-  }
-
+  var client = Client.new(port)
+  total = harness.sum_of_readings(edit client, 100)
   harness.start_endless_simulations(edit client, total)
   expect_load(server, "the simulations aren't running", ticks => ticks >= 5)
   client

@@ -60,6 +60,17 @@ pub fn check_refused(reply: json.Doc, code: Str) {
 
 pub const reading: Text = "'value':1,'uncertainty':0.5,'unit':'kg','label':'{"x".repeat(200)}'"
 
+pub fn sum_of_readings(edit client: Client, count: Int) -> Int {
+  var total = client.create("measure", reading)
+  for _ in 1..count {
+    (before, next) = (total, client.create("measure", reading))
+    total = client.create("add", "'left':{before},'right':{next}")
+    for handle in [before, next] { _ = client.call("release", "'handle':{handle}") }
+  }
+
+  total
+}
+
 pub fn start_endless_simulations(edit client: Client, handle: Int) {
   for id in 1..=9 {
     client.send(id, "simulate", "'handle':{handle},'trials':1000000000")

@@ -5,13 +5,7 @@ import ./harness { Client, check_refused, reading, start_endless_simulations }
 
 // Builds a quantity of 10,000 steps, which is twice the sum of 5,000 readings.
 fn build_largest(edit client: Client) -> Int {
-  var total = client.create("measure", reading)
-  for _ in 1..5000 {
-    (before, next) = (total, client.create("measure", reading))
-    total = client.create("add", "'left':{before},'right':{next}")
-    for handle in [before, next] { _ = client.call("release", "'handle':{handle}") }
-  }
-
+  total = harness.sum_of_readings(edit client, 5000)
   largest = client.create("add", "'left':{total},'right':{total}")
   check_refused(client.call("add", "'left':{largest},'right':{total}"), "too_complex")
   largest

@@ -1,0 +1,57 @@
+// Fills a server that has little memory. A simulated server has no limit to reach.
+import exec
+import ./harness { Client, check_refused, reading, sum_of_readings }
+
+// An estimate with more sources than this is refused on a full server.
+const small_breakdown = 256
+
+// Derives quantities from `large` until one is refused, and returns their handles.
+fn fill_memory(edit client: Client, large: Int) -> List<Int> {
+  var handles = List<Int>()
+  loop {
+    reply = client.call("add", "'left':{large},'right':{large}")
+    handle = reply.at("result").at("handle").as_int() else {
+      check_refused(reply, "server_full")
+      return handles
+    }
+
+    handles.push(handle)
+  }
+}
+
+fn check_estimate(edit client: Client, handle: Int, sources: Int) {
+  reply = client.call("estimate", "'handle':{handle}")
+  if reply.at("result").at("breakdown").items().count() != sources {
+    panic("expected an estimate with {sources} sources: {reply.root().json()}")
+  }
+}
+
+fn check_done(edit client: Client, op: Str, fields: Str) {
+  reply = client.call(op, fields)
+  if reply.at("result").json() != `{}` { panic("{op} was refused: {reply.root().json()}") }
+}
+
+fn main() {
+  (server, port) = harness.start_server([exec.EnvVar { name: "STET_MEMORY", value: "64M" }])
+  var client = Client.new(port), other = Client.new(port)
+  small = sum_of_readings(edit other, small_breakdown)
+  large = sum_of_readings(edit client, small_breakdown + 1)
+  check_done(edit client, "publish", "'name':'early','handle':{large}")
+
+  filling = fill_memory(edit client, large)
+  check_refused(client.call("power", "'handle':{large},'exponent':2"), "server_full")
+  check_refused(client.call("publish", "'name':'late','handle':{large}"), "server_full")
+  check_refused(client.call("estimate", "'handle':{large}"), "server_full")
+  check_refused(other.call("measure", reading), "server_full")
+  check_refused(other.call("open", "'name':'early'"), "server_full")
+
+  // A bench can still read a small result, and make room.
+  check_estimate(edit other, small, small_breakdown)
+  check_done(edit client, "withdraw", "'name':'early'")
+  for handle in filling { check_done(edit client, "release", "'handle':{handle}") }
+
+  check_estimate(edit client, large, small_breakdown + 1)
+  check_done(edit client, "publish", "'name':'late','handle':{large}")
+  check_estimate(edit other, other.create("open", "'name':'late'"), small_breakdown + 1)
+  harness.stop_server(server)
+}
