@@ -18,6 +18,13 @@ pub fn of(quantity: Quantity, requested_unit: Text?) -> Estimate {
     }
   }
 
+  // Each has the label that its source was measured with.
+  claim if succeeds {
+    every entry in result.breakdown {
+      quantity.recipe.get(entry.source) is some(:source(source)) and entry.label == source.label
+    }
+  }
+
   // The largest contribution comes first.
   claim if succeeds {
     every at in 1..result.breakdown.size {

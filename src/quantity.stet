@@ -3,6 +3,7 @@
 import ./dimension { Dimension }
 import ./handles { Handle }
 import ./numbers
+import ./recipes { Recipe, keeps_steps }
 import ./refusal { Refusal }
 import ./steps { Binary, Source, Step, Unary }
 
@@ -12,22 +13,38 @@ pub type Quantity {
   // For each source, how far the value moves when that source is one standard uncertainty too high.
   // The sign is what lets shared errors cancel.
   pub readonly contributions: Map<Handle, F64>,
-  // Every step that led to this quantity, under the handle that it was created with. Each comes
-  // after its operands, and appears once however often it's used.
-  pub readonly recipe: Map<Handle, Step<Handle>>,
+  // A step appears once however often it's used.
+  pub readonly recipe: Recipe,
   pub readonly last_step: Handle,
 }
   claim @value.is_finite()
   claim every _, contribution in @contributions { contribution.is_finite() }
+  // **Recipes.** The sources that a simulation draws are the ones that an estimate counts.
+  claim every source, _ in @contributions { @recipe.get(source) is some(:source(_)) }
+  claim every id, step in @recipe { step is not :source(_) or @contributions.has(id) }
+  // The steps can be run in order, and the result is among them.
+  claim recipes.is_in_order(@recipe)
+  claim @recipe.has(@last_step)
 
 // Creates a new source of error, which is independent of all others and is known by `id`. With no
 // uncertainty it's an exact constant.
 pub fn measure(id: Handle, source: Source, dimension: Dimension) -> Quantity {
   require source.value.is_finite(), source.uncertainty.is_finite()
 
+  claim succeeds == (source.uncertainty >= 0.0)
+  claim if succeeds {
+    result.value == source.value and result.dimension == dimension
+  }
+
+  claim if succeeds and source.uncertainty > 0.0 {
+    result.contribution(id) == source.uncertainty
+      and result.recipe.get(id) is some(:source(kept))
+      and kept == source
+  }
+
   if source.uncertainty < 0.0 { fail Refusal.negative_uncertainty }
 
-  var contributions = Map<Handle, F64>(), recipe = Map<Handle, Step<Handle>>()
+  var contributions = Map<Handle, F64>(), recipe: Recipe = Map()
   if source.uncertainty == 0.0 {
     recipe[id] = :constant(source.value)
   } else {
@@ -39,6 +56,8 @@ pub fn measure(id: Handle, source: Source, dimension: Dimension) -> Quantity {
 }
 
 pub fn combine(id: Handle, operation: Binary, left: Quantity, right: Quantity) -> Quantity {
+  require not left.recipe.has(id), not right.recipe.has(id)
+
   // **Units.** A sum or a difference is refused for its units exactly when their dimensions differ.
   claim if operation is :add | :subtract {
     (fails :incompatible_units) == (left.dimension != right.dimension)
@@ -65,6 +84,16 @@ pub fn combine(id: Handle, operation: Binary, left: Quantity, right: Quantity) -
     }
   }
 
+  // **Recipes.** A simulation repeats both operands' steps, and then this one.
+  claim if succeeds { keeps_steps(result.recipe, left.recipe) }
+  claim if succeeds and recipes.agree(left.recipe, right.recipe) {
+    keeps_steps(result.recipe, right.recipe)
+  }
+
+  claim if succeeds {
+    result.recipe.get(result.last_step) == :binary(operation, left.last_step, right.last_step)
+  }
+
   dimension = operation.dimension(left.dimension, right.dimension)
   value = finite(operation.value(left.value, right.value))
 
@@ -80,20 +109,23 @@ pub fn combine(id: Handle, operation: Binary, left: Quantity, right: Quantity) -
     )
   }
 
-  var recipe = left.recipe
-  for step_id, step in right.recipe {
-    if not recipe.has(step_id) { recipe[step_id] = step }
-  }
-
-  recipe[id] = :binary(operation, left.last_step, right.last_step)
+  step = Step.binary(operation, left.last_step, right.last_step)
+  recipe = recipes.with_step(recipes.merged(left.recipe, right.recipe), id, step)
   Quantity { value, dimension, contributions, recipe, last_step: id }
 }
 
 pub fn apply(id: Handle, function: Unary, operand: Quantity) -> Quantity {
+  require not operand.recipe.has(id)
+
   claim if succeeds {
     every source: Handle {
       result.contributions.has(source) == operand.contributions.has(source)
     }
+  }
+
+  claim if succeeds { keeps_steps(result.recipe, operand.recipe) }
+  claim if succeeds {
+    result.recipe.get(result.last_step) == :unary(function, operand.last_step)
   }
 
   dimension = function.dimension(operand.dimension)
@@ -104,8 +136,7 @@ pub fn apply(id: Handle, function: Unary, operand: Quantity) -> Quantity {
     contributions[source] = finite(function.error(operand.value, contribution))
   }
 
-  var recipe = operand.recipe
-  recipe[id] = :unary(function, operand.last_step)
+  recipe = recipes.with_step(operand.recipe, id, :unary(function, operand.last_step))
   Quantity { value, dimension, contributions, recipe, last_step: id }
 }
 
@@ -120,12 +151,18 @@ pub fn Quantity.contribution(self, source: Handle) -> F64 { @contributions.get(s
 pub fn Quantity.uncertainty(self) -> F64 { numbers.root_sum_square(@contributions.values()) }
 
 pub fn Quantity.label_of(self, id: Handle) -> Text {
+  proved require @contributions.has(id)
+
+  claim never panics
+
   some(:source(source)) = @recipe.get(id) else panic("each contribution has a source in the recipe")
   source.label
 }
 
 // **Zero.** A quantity minus itself is exactly zero, with zero uncertainty.
 pub fn minus_itself_is_zero(id: Handle, quantity: Quantity) -> Bool {
+  require not quantity.recipe.has(id)
+
   claim succeeds and result
 
   difference = combine(id, :subtract, quantity, quantity)
