@@ -4,7 +4,7 @@ import ./quantity { Quantity }
 import ./quota { Quota }
 import ./refusal { Refusal }
 
-pub type Bench { held: Map<Handle, Frozen<Quantity>> = Map(), quota: Quota }
+pub type Bench { pub readonly held: Map<Handle, Frozen<Quantity>> = Map(), quota: Quota }
 
 pub fn Bench.new(quota: Quota = Quota {}) -> Bench { Bench { quota } }
 

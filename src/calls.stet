@@ -22,10 +22,46 @@ const small_reply_memory = 1 << 20
 
 // Returns the lines to send now. A simulation's reply comes later, from `Jobs`.
 pub fn answer(edit bench: Bench, request: Request) -> Text {
+  // **Other quantities.** No request changes or drops a quantity, but for one that it releases.
+  claim every handle, _ in (old bench).held {
+    is_release_of(request, handle)
+      or identical(bench.held.get(handle), (old bench).held.get(handle))
+  }
+
+  // **Units.** Adding or subtracting incompatible units is refused, and leaves the bench as it was.
+  claim if mixes_dimensions(old bench, request) {
+    identical(bench, old bench)
+      and (result == protocol.refusal(request.id, :incompatible_units)
+        or result == protocol.refusal(request.id, :server_full))
+  }
+
+  // The reply is what `run` returned, or its reason for refusing.
+  claim (any run returned reply { result == reply })
+    or (any run failed reason { result == protocol.refusal(request.id, reason) })
+
   run(edit bench, request) catch reason { protocol.refusal(request.id, reason) }
 }
 
+spec fn is_release_of(request: Request, handle: Handle) -> Bool {
+  request.call.value is :release(call) and call.handle == handle
+}
+
+spec fn mixes_dimensions(bench: Bench, request: Request) -> Bool {
+  request.call.value is :add(call) | :subtract(call)
+    and bench.held.get(call.left) is some(left)
+    and bench.held.get(call.right) is some(right)
+    and left.dimension != right.dimension
+}
+
 fn run(edit bench: Bench, request: Request) -> Text {
+  // **Refusals.** A refused request leaves the bench as it was, with the same room.
+  claim if fails { identical(bench, old bench) }
+
+  // Units are only blamed for a sum or a difference if they do differ.
+  claim if request.call.value is :add(_) | :subtract(_) and fails :incompatible_units {
+    mixes_dimensions(old bench, request)
+  }
+
   id = request.id
   match request.call.value {
     :measure(call) => success(id, create(edit bench, handle => new_source(handle, call)))
