@@ -24,6 +24,12 @@ pub fn Bench.hold(edit self, handle: Handle, take quantity: Frozen<Quantity>) {
 pub fn Bench.holds(self, handle: Handle) -> Bool { @held.has(handle) }
 
 pub fn Bench.get(self, handle: Handle) -> Frozen<Quantity> {
+  claim if @held.get(handle) is some(held) {
+    succeeds and identical(result, held)
+  } else {
+    fails :unknown_handle
+  }
+
   @held.get(handle) else fail Refusal.unknown_handle
 }
 

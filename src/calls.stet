@@ -8,6 +8,7 @@ import ./handles { Handle, Handles }
 import ./jobs { Jobs }
 import ./protocol { Done, OneHandle, Request, success }
 import ./quantity { Quantity }
+import ./quota { Quota }
 import ./refusal { Refusal }
 import ./simulation { Plan }
 import ./steps { Binary, Source, Unary }
@@ -42,17 +43,6 @@ pub fn answer(edit bench: Bench, request: Request) -> Text {
   run(edit bench, request) catch reason { protocol.refusal(request.id, reason) }
 }
 
-spec fn is_release_of(request: Request, handle: Handle) -> Bool {
-  request.call.value is :release(call) and call.handle == handle
-}
-
-spec fn mixes_dimensions(bench: Bench, request: Request) -> Bool {
-  request.call.value is :add(call) | :subtract(call)
-    and bench.held.get(call.left) is some(left)
-    and bench.held.get(call.right) is some(right)
-    and left.dimension != right.dimension
-}
-
 fn run(edit bench: Bench, request: Request) -> Text {
   // **Refusals.** A refused request leaves the bench as it was, with the same room.
   claim if fails { identical(bench, old bench) }
@@ -60,6 +50,43 @@ fn run(edit bench: Bench, request: Request) -> Text {
   // Units are only blamed for a sum or a difference if they do differ.
   claim if request.call.value is :add(_) | :subtract(_) and fails :incompatible_units {
     mixes_dimensions(old bench, request)
+  }
+
+  // **Own handles.** A request that names a handle which the bench doesn't hold is refused.
+  claim if not holds_all_handles(old bench, request) { fails :unknown_handle }
+
+  // **Arithmetic.** A request has the outcome of the operation and the handles that it names.
+  claim if binary_of(request) is some(asked) {
+    if succeeds {
+      any run_binary(changed, operation, call) returned reply {
+        (operation, call) == asked
+          and identical(bench, changed)
+          and result == success(request.id, reply)
+      }
+    } else {
+      any run_binary(_, operation, call) failed reason {
+        (operation, call) == asked and fails reason
+      }
+    }
+  }
+
+  claim if unary_of(request) is some(asked) {
+    if succeeds {
+      any run_unary(changed, function, operand) returned reply {
+        (function, operand) == asked
+          and identical(bench, changed)
+          and result == success(request.id, reply)
+      }
+    } else {
+      any run_unary(_, function, operand) failed reason {
+        (function, operand) == asked and fails reason
+      }
+    }
+  }
+
+  // An estimate is of the quantity that was named.
+  claim if succeeds and request.call.value is :estimate(call) {
+    result == success(request.id, estimate.of((old bench).get(call.handle), call.unit))
   }
 
   id = request.id
@@ -129,11 +156,37 @@ fn new_source(handle: Handle, call: protocol.Measure) -> Quantity {
 }
 
 fn run_binary(edit bench: Bench, operation: Binary, call: protocol.Operands) -> OneHandle {
+  claim if succeeds
+      and (old bench).get(call.left) returns first
+      and (old bench).get(call.right) returns second {
+    identical(
+      bench.get(result.handle),
+      Frozen.of(quantity.combine(result.handle, operation, first, second)),
+    )
+  }
+
+  // Operands that are held are only refused by the arithmetic, or for lack of room.
+  claim if (old bench).holds(call.left) and (old bench).holds(call.right) {
+    succeeds or lacked_room() or quantity.combine failed _
+  }
+
+  // **Zero.** Subtracting a handle from itself gives an exact zero, if there's room for it.
+  claim if operation is :subtract and call.left == call.right and (old bench).holds(call.left) {
+    if succeeds { bench.get(result.handle).is_exact_zero() } else { lacked_room() }
+  }
+
   (left, right) = (bench.get(call.left), bench.get(call.right))
   create(edit bench, handle => quantity.combine(handle, operation, left, right))
 }
 
 fn run_unary(edit bench: Bench, function: Unary, operand_handle: Handle) -> OneHandle {
+  claim if succeeds {
+    identical(
+      bench.get(result.handle),
+      Frozen.of(quantity.apply(result.handle, function, (old bench).get(operand_handle))),
+    )
+  }
+
   operand = bench.get(operand_handle)
   create(edit bench, handle => quantity.apply(handle, function, operand))
 }
@@ -141,6 +194,10 @@ fn run_unary(edit bench: Bench, function: Unary, operand_handle: Handle) -> OneH
 // Near the process's memory limit, a call that took more would end the connection, and the bench
 // would lose its handles.
 fn check_memory(bytes: Int = 0) {
+  claim any config.has_memory_for_growth(asked) returned has_room {
+    asked == bytes and succeeds == has_room
+  }
+
   if not config.has_memory_for_growth(bytes) { fail Refusal.server_full }
 }
 
@@ -149,3 +206,51 @@ fn check_memory_for_breakdown(held: Quantity) {
   bytes = held.contributions.size * memory_per_source
   if bytes > small_reply_memory { check_memory(bytes) }
 }
+
+// The terms that the claims above use.
+
+spec fn is_release_of(request: Request, handle: Handle) -> Bool {
+  request.call.value is :release(call) and call.handle == handle
+}
+
+spec fn mixes_dimensions(bench: Bench, request: Request) -> Bool {
+  request.call.value is :add(call) | :subtract(call)
+    and bench.held.get(call.left) is some(left)
+    and bench.held.get(call.right) is some(right)
+    and left.dimension != right.dimension
+}
+
+spec fn binary_of(request: Request) -> (Binary, protocol.Operands)? {
+  match request.call.value {
+    :add(call) => (:add, call)
+    :subtract(call) => (:subtract, call)
+    :multiply(call) => (:multiply, call)
+    :divide(call) => (:divide, call)
+    else => none
+  }
+}
+
+spec fn unary_of(request: Request) -> (Unary, Handle)? {
+  match request.call.value {
+    :power(call) => (:power(call.exponent), call.handle)
+    :sqrt(call) => (:sqrt, call.handle)
+    :exp(call) => (:exp, call.handle)
+    :ln(call) => (:ln, call.handle)
+    else => none
+  }
+}
+
+spec fn holds_all_handles(bench: Bench, request: Request) -> Bool {
+  match request.call.value {
+    :add(call) | :subtract(call) | :multiply(call) | :divide(call) =>
+      bench.held.has(call.left) and bench.held.has(call.right)
+    :sqrt(call) | :exp(call) | :ln(call) | :release(call) => bench.held.has(call.handle)
+    :power(call) => bench.held.has(call.handle)
+    :estimate(call) => bench.held.has(call.handle)
+    :simulate(call) => bench.held.has(call.handle)
+    :publish(call) => bench.held.has(call.handle)
+    :measure(_) | :cancel(_) | :open(_) | :withdraw(_) => true
+  }
+}
+
+spec fn lacked_room() -> Bool { check_memory failed _ or Quota.reserve failed _ }

@@ -63,6 +63,8 @@ pub fn combine(id: Handle, operation: Binary, left: Quantity, right: Quantity) -
     (fails :incompatible_units) == (left.dimension != right.dimension)
   }
 
+  claim if operation is :subtract and identical(left, right) { succeeds and result.is_exact_zero() }
+
   // **Sources.** The result has every source of either operand, and no other.
   claim if succeeds {
     every source: Handle {
@@ -149,6 +151,10 @@ pub fn Quantity.contribution(self, source: Handle) -> F64 { @contributions.get(s
 
 // The combined standard uncertainty.
 pub fn Quantity.uncertainty(self) -> F64 { numbers.root_sum_square(@contributions.values()) }
+
+pub spec fn Quantity.is_exact_zero(self) -> Bool {
+  @value == 0.0 and every _, contribution in @contributions { contribution == 0.0 }
+}
 
 pub fn Quantity.label_of(self, id: Handle) -> Text {
   proved require @contributions.has(id)

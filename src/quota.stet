@@ -9,6 +9,9 @@ const max_steps_in_quantity = 10_000
 pub data Quota { quantities: Int = 100_000, steps: Int = 2_000_000 }
 
 pub fn Quota.reserve(edit self, quantity: Quantity) {
+  // Whatever fits is accepted.
+  claim succeeds == (quantity.recipe.size <= min(10_000, old @steps) and old @quantities > 0)
+
   if quantity.recipe.size > max_steps_in_quantity { fail Refusal.too_complex }
   if @quantities < 1 or @steps < quantity.recipe.size { fail Refusal.over_quota }
   @quantities -= 1
