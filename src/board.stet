@@ -24,6 +24,11 @@ pub type Board { changed: tasks.Notify, entries: List<Entry> = [], last_ticket: 
   claim every i, first in @entries {
     every j, second in @entries { i == j or first.job.request != second.job.request }
   }
+  // No ticket is used twice.
+  claim every entry in @entries { entry.job.ticket <= @last_ticket }
+  claim every i, first in @entries {
+    every j, second in @entries { i == j or first.job.ticket != second.job.ticket }
+  }
 
 fn Board.has_request(self, request: RequestId) -> Bool {
   @entries.any(entry => entry.job.request == request)
@@ -65,6 +70,11 @@ pub fn Board.cancel(edit self, request: RequestId) -> Bool {
   // **Canceling.** Nothing of a canceled request is left to be answered later.
   claim result == old @has_request(request) and not @has_request(request)
 
+  // Its job is no longer wanted, and every other job still is.
+  claim every entry in old @entries {
+    @is_wanted(entry.job.ticket) == (entry.job.request != request)
+  }
+
   at = @entries.find_where(entry => entry.job.request == request) else return false
   _ = @entries.remove(at)
   @changed.wake_all()
@@ -74,6 +84,12 @@ pub fn Board.cancel(edit self, request: RequestId) -> Bool {
 pub fn Board.has_reply(self) -> Bool { @entries.any(entry => entry.stage is :finished(_)) }
 
 pub fn Board.take_replies(edit self) -> List<Text> {
+  // **Answering once.** There's one reply for each finished job, and just those leave the board.
+  claim result.size == (old @entries).count(entry => entry.stage is :finished(_))
+  claim every entry in old @entries {
+    @has_request(entry.job.request) == (entry.stage is not :finished(_))
+  }
+
   replies = @entries.filter_map(entry => entry.reply())
   @entries.retain(entry => entry.stage is not :finished(_))
   replies

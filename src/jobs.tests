@@ -93,6 +93,27 @@ test "a simulation outlives its handle" {
   })
 }
 
+test "a shared reference adds and cancels in a simulation, after it's released and withdrawn" {
+  with_server(() => {
+    reference = measure("a", 100.0, 4.0, "kg")
+    first = combine("a", "add", reference, measure("a", 2.0, 3.0, "kg"))
+    expect call("a", "publish", "'name':'reference','handle':{reference}") == `{}`
+    second =
+      combine("b", "add", measure("b", 1.0, 0.0, "kg"), create("b", "open", "'name':'reference'"))
+    expect call("b", "publish", "'name':'second','handle':{second}") == `{}`
+    expect call("a", "release", "'handle':{reference}") == `{}`
+    expect call("a", "withdraw", "'name':'reference'") == `{}`
+    scenarios.close("b")
+
+    opened = create("a", "open", "'name':'second'")
+    for (op, expected) in [("add", 73.0.sqrt()), ("subtract", 3.0)] {
+      reply = outcome(send("a", simulate_request(1, combine("a", op, first, opened))))
+      report = json.try_decode<Report>(reply) else panic("{reply}")
+      expect report.agrees and report.uncertainty.is_near(expected, 0.02 * expected)
+    }
+  })
+}
+
 test "whether a cancel or its simulation wins, each is answered once and the id is free again" {
   with_server(() => {
     weight = measure("a", 100.0, 1.0, "g")
