@@ -12,8 +12,9 @@
 3. Releasing a source's handle never removes its contribution from quantities already derived from it.
 4. An error that readings share is counted as one error, so it adds or cancels, in estimates and simulations alike, and whichever bench took the readings.
 5. A breakdown lists every source once, largest first.
-6. A simulation never holds up a quick call, can be canceled, and is answered once.
+6. A simulation never holds up a quick call, stops working when it's canceled or its connection closes, and is answered once.
 7. No bench can use or release another's handles.
+8. No request changes a bench's other quantities, and a refused one leaves the bench as it was.
 
 ## Other rules
 - Numbers are 64-bit floats, so a value has about 16 digits, and a product below about 1e-308 fades to zero. One that overflows is refused.

@@ -64,18 +64,34 @@ Every request has an integer `id` and an `op`. Its reply has the same `id`, and 
 | Simulations | 8 at once on a connection, each of 10,000 to 1,000,000,000 trials |
 
 ## What's proved
-These are about the calculating code. That each request reaches it with the right operands, and that its answer is written out correctly, is only tested.
-- A quantity minus itself is exactly zero with zero uncertainty, and an estimate reports those zeros in any unit that it accepts.
-- A sum or a difference is refused as incompatible exactly when the two dimensions differ. Working out a dimension from a written unit, or through products and powers, is only tested.
-- A derived quantity has exactly the sources of its operands. In a sum a source's two contributions are added, and in a difference they're subtracted.
-- Releasing a handle, or adding one, leaves every other handle's quantity exactly as it was.
-- A breakdown lists each of the quantity's sources once, with the largest contribution first. The figures beside them are only tested.
-- Canceling takes a simulation off the list of those to be answered, and a result for one that's off the list is dropped.
+**Of every request,** from when it has been parsed until its reply is made. Reading and writing the JSON, and giving each connection its own bench, are only tested.
+- No request changes or drops a quantity that the bench holds, except the one that it releases. So releasing a source leaves it in all that was derived from it. A refused request leaves the bench exactly as it was.
+- Adding or subtracting two quantities whose dimensions differ is refused, as `incompatible_units` or, if memory is short, `server_full`. No other sum or difference is called incompatible. Working out a dimension, from a written unit or for a result, is only tested.
+- Subtracting a handle from itself gives exactly zero with zero uncertainty, unless memory or a limit refuses it. An estimate reports those zeros in any unit that it accepts.
+- Arithmetic does the operation that was asked for on the handles that were named, and an estimate is of the handle that was named. An `add`, `subtract`, `multiply` or `divide` of held handles is refused only by the calculation itself, or by memory or a limit.
+- A request that names a handle which the bench doesn't hold is refused.
 
-The rest is only tested. That includes errors in products, quotients and functions, the combined uncertainty, sampling and its verdict, publishing, keeping benches apart, the limits, and that quick calls are answered while simulations run. Refusals for lack of memory were only tried by hand.
+**Of quantities.**
+- A derived quantity has exactly the sources of its operands. In a sum a source's two contributions are added, and in a difference they're subtracted.
+- A quantity's recipe, which is what a simulation repeats, has exactly the sources that its estimate counts, and each step comes after its operands.
+- A derived quantity's recipe keeps its operands' steps unchanged, provided that a handle which is in both stands for the same step in each.
+- A breakdown lists each of the quantity's sources once, with the label that's in its recipe, and the largest contribution first. The figures beside them are only tested.
+
+**Of simulations.**
+- A trial has exactly the recipe's steps. Each has one value in that trial, which every step that uses it gets, so a shared source is shared there too.
+- Canceling takes that simulation, and no other, off the list of those to be answered, and so does collecting its reply. A result for one that's off the list is dropped.
+
+## What's checked as it runs
+The proofs about recipes rest on no handle being used twice. The counter is proved to rise, but no proof follows its numbers from one connection to another. So each calculation checks that its handle is new to its operands, and that they agree on which of their shared steps are sources. If that ever failed, it would end the connection.
+
+## What's only tested
+- Errors in products, quotients and functions, and the combined uncertainty.
+- That `measure` and `simulate` use the fields that they're given, and the draws, the report and its verdict, with the allowance for rounding.
+- Publishing, opening and withdrawing, and how much room a bench has left.
+- On the built server: the limits, and that quick calls are answered while simulations run (test/run.stet); that canceling or disconnecting stops the work (test/cancel.stet, which needs Linux); and each request's refusal for lack of memory, and the recovery from it (test/memory.stet).
 
 ## The code
 - `talk`, `protocol` and `calls` read a request and carry it out.
-- `quantity`, `steps`, `dimension` and `units` do the arithmetic, and `estimate` reports it.
+- `quantity`, `recipes`, `steps`, `dimension` and `units` do the arithmetic, and `estimate` reports it.
 - `trial` and `simulation` do the sampling. `board` and `jobs` run it in the background.
 - `bench` holds one connection's quantities, and `catalog` the published ones, each within a `quota`.
