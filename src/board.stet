@@ -59,6 +59,9 @@ pub fn Board.is_wanted(self, ticket: Int) -> Bool {
 // The reply is dropped if the job has been canceled.
 pub fn Board.finish(edit self, ticket: Int, take reply: Text) {
   claim if not old @is_wanted(ticket) { identical(@entries, old @entries) }
+  claim every entry in @entries {
+    entry.job.ticket != ticket or entry.stage == :finished(old reply)
+  }
 
   edit entry = @entries.first_where(each => each.job.ticket == ticket) else return
   entry.stage = :finished(reply)

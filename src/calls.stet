@@ -47,6 +47,14 @@ fn run(edit bench: Bench, request: Request) -> Text {
   // **Refusals.** A refused request leaves the bench as it was, with the same room.
   claim if fails { identical(bench, old bench) }
 
+  // `answer` passes these two on.
+  claim every handle, _ in (old bench).held {
+    is_release_of(request, handle)
+      or identical(bench.held.get(handle), (old bench).held.get(handle))
+  }
+
+  claim if mixes_dimensions(old bench, request) { fails :incompatible_units | :server_full }
+
   // Units are only blamed for a sum or a difference if they do differ.
   claim if request.call.value is :add(_) | :subtract(_) and fails :incompatible_units {
     mixes_dimensions(old bench, request)
