@@ -144,3 +144,12 @@ test "the root of an exact zero doesn't take away the allowance for rounding" {
   canceled = combine(:subtract, combine(:subtract, combine(:add, x, y), x), y)
   expect sample(combine(:add, canceled, apply(:sqrt, measure(0.0, 0.0))), 10_000).agrees
 }
+
+// The kilograms differ by 1 ± 1.4 µg, so now and then a trial divides by almost nothing.
+test "one trial's large rounding doesn't excuse a spread that's hundreds of times the estimate's" {
+  difference = combine(:subtract, measure(1.000000001, 1e-9), measure(1.0, 1e-9))
+  ratio = combine(:divide, measure(1e-6, 1e-10), difference)
+  report = sample(ratio, 1_000_000, 46)
+  expect report.uncertainty > 400.0 * ratio.uncertainty()
+  expect not report.agrees
+}
