@@ -153,3 +153,17 @@ test "one trial's large rounding doesn't excuse a spread that's hundreds of time
   expect report.uncertainty > 400.0 * ratio.uncertainty()
   expect not report.agrees
 }
+
+// Each trial resolves the difference to a few thousandths of its uncertainty or better, so rounding
+// can only decide a verdict that's close.
+test "a verdict follows from the reported figures, however large the readings" {
+  size = each(1.0, 1e13)
+  compared = combine(:subtract, measure(size, 1.0), measure(size, 1.0))
+  difference = combine(:add, compared, measure(each(1.0, 100.0), 0.1))
+  subject = apply(:power(each(-2, -1, 2)), difference)
+
+  report = sample(subject, 10_000, each(0..100))
+  estimated = subject.uncertainty()
+  gap = max((report.mean - subject.value).abs(), (report.uncertainty - estimated).abs())
+  expect if report.agrees { gap <= 0.06 * estimated } else { gap > 0.05 * estimated }
+}
