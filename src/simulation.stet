@@ -19,7 +19,11 @@ const steps_per_turn = 1_000_000
 const tolerance = 0.05
 
 // How many of a batch's trials have their rounding measured.
-const rounding_samples = 16
+const rounding_samples = 64
+
+// A batch is allowed the rounding that covers this fraction of those. The worst of them may have
+// divided by almost nothing, and its rounding would excuse any disagreement in all the others.
+const rounding_coverage = 0.9
 
 pub type Trials = Int where batch_size <= it <= 1_000_000_000
 
@@ -94,18 +98,17 @@ pub type Tally {
 pub fn Tally.new() -> Tally { Tally {} }
 
 fn run_batch(quantity: Quantity, size: Int, edit rng: random.Rng) -> Tally {
-  var trial = Trial.new(quantity), offsets = List<F64>(), rounding = 0.0
+  var trial = Trial.new(quantity), offsets = List<F64>(), roundings = List<F64>()
   for count in 0..size {
     offsets.push(trial.run(edit rng) - quantity.value)
-    if count < rounding_samples and trial.rounding() is some(found) {
-      rounding = max(rounding, found)
-    }
+    if count < rounding_samples and trial.rounding() is some(found) { roundings.push(found) }
   }
 
   mean = math.sum(offsets) / F64(size)
   spread = numbers.root_sum_square(offsets.map(offset => offset - mean))
   some([low, high]) = sorted.quantiles(offsets, [unbiased(0.025, size), unbiased(0.975, size)])
     else panic("the difference of two finite numbers isn't NaN")
+  rounding = sorted.quantiles(roundings, [rounding_coverage])?.first() else 0.0
   Tally { batches: 1, trials: size, mean, spread, low, high, rounding }
 }
 

@@ -65,6 +65,14 @@ test "rounding isn't taken for disagreement when every error cancels" {
   expect report.uncertainty > 0.0 and report.agrees
 }
 
+test "rounding is allowed for even if the steps that cancel vary widely between trials" {
+  wide = apply(each(Unary.exp, Unary.power(2), Unary.power(4)), measure(0.0, 1.0))
+  small = measure(0.0, 0.001)
+  canceled = combine(:subtract, combine(:subtract, combine(:add, wide, small), wide), small)
+  report = sample(canceled, 10_000, each(0..20))
+  expect report.uncertainty > 0.0 and report.agrees
+}
+
 test "a disagreement only a little larger than rounding is noticed" {
   // The square's spread is 1.4e-14 of `size`, which is about sixty of its last bits.
   size = each(1e-30, 1.0, 1e30)
