@@ -109,6 +109,16 @@ test "functions carry units and errors through" {
   })
 }
 
+test "a negative power of a very large or small number keeps its uncertainty" {
+  with_server(() => {
+    (large, small) = (2.0.powi(600), 2.0.powi(-600))
+    expect try_function("power", large, large / 4.0, "1", ",'exponent':-1")
+      == "{small} ± {small / 4.0} 1 from [(1, {-small / 4.0})]"
+    expect try_function("power", small, small / 4.0, "1", ",'exponent':-1")
+      == "{large} ± {large / 4.0} 1 from [(3, {-large / 4.0})]"
+  })
+}
+
 test "a function is refused where it has no unit, value or slope" {
   with_server(() => {
     for op in ["sqrt", "exp", "ln"] {
