@@ -79,6 +79,8 @@ pub fn Unary.value(self, operand: F64) -> F64 {
 pub fn Unary.error(self, operand: F64, error: F64) -> F64 {
   match self {
     :power(0) => 0.0
+    // A still lower power of the operand could fade to zero or overflow, where the answer doesn't.
+    :power(exponent) if exponent < 0 => @value(operand) * (F64(exponent) * (error / operand))
     :power(exponent) => F64(exponent) * operand.powi(exponent - 1) * error
     :sqrt => error / (2.0 * operand.sqrt())
     :exp => operand.exp() * error
