@@ -55,6 +55,24 @@ fn check_crowd(port: net.Port) {
   for edit client in crowd { _ = client.create("measure", reading) }
 }
 
+// The last simulation has a fifth of the work of the one before it, so it should end first. The
+// endless ones see to it that both have to wait for each turn.
+fn check_fair_turns(port: net.Port) {
+  var crowd = List<Client>(), client = Client.new(port)
+  for _ in 0..2 {
+    var busy = Client.new(port)
+    start_endless_simulations(edit busy, busy.create("open", "'name':'largest'"))
+    crowd.push(busy)
+  }
+
+  largest = client.create("open", "'name':'largest'")
+  small = harness.sum_of_readings(edit client, 20)
+  client.send(1, "simulate", "'handle':{largest},'trials':20000")
+  client.send(2, "simulate", "'handle':{small}")
+  _ = client.receive(2).at("result").at("agrees").bool()
+  for edit busy in crowd { harness.cancel_endless_simulations(edit busy) }
+}
+
 fn main() {
   (server, port) = harness.start_server()
   var busy = Client.new(port), other = Client.new(port)
@@ -63,6 +81,7 @@ fn main() {
   check_handle_quota(port)
   check_step_quota(port)
   check_crowd(port)
+  check_fair_turns(port)
 
   // Neither this bench's quick calls nor another's simulation have to wait for these to end.
   start_endless_simulations(edit busy, largest)
