@@ -124,6 +124,25 @@ test "a long simulation takes several turns, each with new draws" {
   expect not second.mean.is_near(first.mean, 1e-9)
 }
 
+fn with_steps(count: Int) -> Quantity {
+  var built = measure(1.0, 0.001)
+  for _ in 1..count { built = apply(:power(1), built) }
+  built
+}
+
+// Simulations get equal numbers of turns, so that's only fair if the turns are alike.
+test "a turn is about a million steps, whatever the quantity and the size of its batches" {
+  (steps, trials) = each((1, 5_000_000), (99, 39_999), (101, 29_999), (400, 19_999), (350, 30_000))
+  plan = Plan.new(Frozen.of(with_steps(steps)), trials, 1, none)
+  var tally = Tally.new(), turns = 0
+  while not plan.is_complete(tally) {
+    tally = plan.take_turn(tally)
+    turns += 1
+  }
+
+  expect (turns - steps * trials / 1_000_000).abs() <= 1
+}
+
 // The allowance for rounding in one trial, as a multiple of the last bit of 1.
 fn rounding_of(subject: Quantity) -> F64? {
   var one = Trial.new(subject), rng = random.new(1)
