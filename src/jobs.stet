@@ -4,7 +4,7 @@ import tasks
 import ./board { Board, Job }
 import ./protocol
 import ./refusal { Refusal }
-import ./simulation { Plan, Report, Tally }
+import ./simulation { Plan, Progress, Report }
 
 pub shared port Jobs = Board {
   submit,
@@ -48,7 +48,10 @@ fn run(job: Job, changed: tasks.Notify) -> Report {
 // Returns none if it's canceled. Only so many computations run at once, so a simulation that was
 // one long computation could keep later ones from ever starting.
 fn take_turns(plan: Plan) -> Report? {
-  var tally = Tally.new()
-  while not plan.is_complete(tally) { tally = try cores.compute(() => plan.take_turn(tally)) }
-  plan.report(tally)
+  var progress = Progress.new()
+  while not plan.is_complete(progress) {
+    progress = try cores.compute(() => plan.take_turn(progress))
+  }
+
+  plan.report(progress)
 }

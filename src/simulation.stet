@@ -12,7 +12,7 @@ import ./units { Unit }
 // With this many trials, the mean's sampling error is a fifth of `tolerance`.
 const batch_size = 10_000
 
-// A turn ends with the batch that takes it past this many steps, some tens of milliseconds.
+// A turn ends with the trial that takes it to this many steps, even in the middle of a batch.
 const steps_per_turn = 1_000_000
 
 // The fraction of the estimated uncertainty by which a simulation may differ and still agree.
@@ -51,25 +51,42 @@ pub fn Plan.new(
   Plan { quantity, trials, seed, symbol, unit }
 }
 
-pub fn Plan.is_complete(self, tally: Tally) -> Bool { tally.trials == @trials }
+// What a simulation keeps from one turn to the next.
+pub type Progress { tally: Tally = Tally {}, unfinished: Batch? = none }
 
-// Runs one turn's batches, and returns the tally with them added.
-pub fn Plan.take_turn(self, before: Tally) -> Tally {
-  var tally = before, steps = 0
-  while steps < steps_per_turn and not @is_complete(tally) {
-    batches_left = @trials / batch_size - tally.batches
-    size = (@trials - tally.trials) / batches_left
-    var rng = random.stream(@seed, tally.batches)
-    tally.merge(run_batch(@quantity, size, edit rng))
-    steps += size * @quantity.recipe.size
+pub fn Progress.new() -> Progress { Progress {} }
+
+pub fn Plan.is_complete(self, progress: Progress) -> Bool { progress.tally.trials == @trials }
+
+// Runs one turn's trials, and returns the progress with them added.
+pub fn Plan.take_turn(self, before: Progress) -> Progress {
+  quantity: Quantity = @quantity
+  var progress = before, trial = Trial.new(quantity)
+  var trials_left = steps_per_turn.ceil_div(quantity.recipe.size)
+  while trials_left > 0 and not @is_complete(progress) {
+    var batch = progress.unfinished.take() else @next_batch(progress.tally)
+    count = min(trials_left, batch.trials_left())
+    batch.run(edit trial, count, quantity.value)
+    trials_left -= count
+    if batch.trials_left() == 0 {
+      progress.tally.merge(batch.tally())
+    } else {
+      progress.unfinished = batch
+    }
   }
 
-  tally
+  progress
 }
 
-pub fn Plan.report(self, tally: Tally) -> Report {
-  require @is_complete(tally)
+fn Plan.next_batch(self, tally: Tally) -> Batch {
+  batches_left = @trials / batch_size - tally.batches
+  Batch { size: (@trials - tally.trials) / batches_left, rng: random.stream(@seed, tally.batches) }
+}
 
+pub fn Plan.report(self, progress: Progress) -> Report {
+  require @is_complete(progress)
+
+  tally = progress.tally
   quantity: Quantity = @quantity
   Report {
     agrees: tally.agrees_with(quantity.uncertainty()),
@@ -85,7 +102,7 @@ pub fn Plan.report(self, tally: Tally) -> Report {
 
 // A summary of how far some trials fell from the estimated value. Summing the results themselves
 // would lose a microgram's digits beside a kilogram.
-pub type Tally {
+type Tally {
   batches: Int = 0,
   trials: Int = 0,
   mean: F64 = 0.0,
@@ -95,21 +112,27 @@ pub type Tally {
   rounding: F64 = 0.0,
 }
 
-pub fn Tally.new() -> Tally { Tally {} }
+// `offsets` has how far each trial so far fell from the estimated value.
+type Batch { size: Int, rng: random.Rng, offsets: List<F64> = [], roundings: List<F64> = [] }
 
-fn run_batch(quantity: Quantity, size: Int, edit rng: random.Rng) -> Tally {
-  var trial = Trial.new(quantity), offsets = List<F64>(), roundings = List<F64>()
-  for count in 0..size {
-    offsets.push(trial.run(edit rng) - quantity.value)
-    if count < rounding_samples and trial.rounding() is some(found) { roundings.push(found) }
+fn Batch.trials_left(self) -> Int { @size - @offsets.size }
+
+fn Batch.run(edit self, edit trial: Trial, count: Int, estimated: F64) {
+  for _ in 0..count {
+    @offsets.push(trial.run(edit @rng) - estimated)
+    if @offsets.size <= rounding_samples and trial.rounding() is some(found) {
+      @roundings.push(found)
+    }
   }
+}
 
-  mean = math.sum(offsets) / F64(size)
-  spread = numbers.root_sum_square(offsets.map(offset => offset - mean))
-  some([low, high]) = sorted.quantiles(offsets, [unbiased(0.025, size), unbiased(0.975, size)])
+fn Batch.tally(self) -> Tally {
+  mean = math.sum(@offsets) / F64(@size)
+  spread = numbers.root_sum_square(@offsets.map(offset => offset - mean))
+  some([low, high]) = sorted.quantiles(@offsets, [unbiased(0.025, @size), unbiased(0.975, @size)])
     else panic("the difference of two finite numbers isn't NaN")
-  rounding = sorted.quantiles(roundings, [rounding_coverage])?.first() else 0.0
-  Tally { batches: 1, trials: size, mean, spread, low, high, rounding }
+  rounding = sorted.quantiles(@roundings, [rounding_coverage])?.first() else 0.0
+  Tally { batches: 1, trials: @size, mean, spread, low, high, rounding }
 }
 
 // On average, the kth of n sorted draws has k / (n + 1) of the distribution below it. `quantiles`

@@ -19,9 +19,9 @@ fn apply(function: Unary, operand: Quantity) -> Quantity {
 
 fn sample(subject: Quantity, trials: Trials = 100_000, seed: Int = 1) -> Report {
   plan = Plan.new(Frozen.of(subject), trials, seed, none)
-  var tally = Tally.new()
-  while not plan.is_complete(tally) { tally = plan.take_turn(tally) }
-  plan.report(tally)
+  var progress = Progress.new()
+  while not plan.is_complete(progress) { progress = plan.take_turn(progress) }
+  plan.report(progress)
 }
 
 test "each distribution has the stated uncertainty, and its own 95% interval" {
@@ -118,10 +118,10 @@ test "merged batches have the mean and spread of all their trials" {
 
 test "a long simulation takes several turns, each with new draws" {
   plan = Plan.new(Frozen.of(measure(0.0, 1.0)), 2_000_000, 1, none)
-  first = plan.take_turn(Tally.new())
+  first = plan.take_turn(Progress.new())
   second = plan.take_turn(first)
   expect not plan.is_complete(first) and plan.is_complete(second)
-  expect not second.mean.is_near(first.mean, 1e-9)
+  expect not second.tally.mean.is_near(first.tally.mean, 1e-9)
 }
 
 fn with_steps(count: Int) -> Quantity {
@@ -134,13 +134,17 @@ fn with_steps(count: Int) -> Quantity {
 test "a turn is about a million steps, whatever the quantity and the size of its batches" {
   (steps, trials) = each((1, 5_000_000), (99, 39_999), (101, 29_999), (400, 19_999), (350, 30_000))
   plan = Plan.new(Frozen.of(with_steps(steps)), trials, 1, none)
-  var tally = Tally.new(), turns = 0
-  while not plan.is_complete(tally) {
-    tally = plan.take_turn(tally)
+  var progress = Progress.new(), turns = 0
+  while not plan.is_complete(progress) {
+    progress = plan.take_turn(progress)
     turns += 1
   }
 
   expect (turns - steps * trials / 1_000_000).abs() <= 1
+}
+
+test "a report doesn't depend on where its turns ended" {
+  expect sample(with_steps(each(99, 101, 350)), 29_999) == sample(with_steps(1), 29_999)
 }
 
 // The allowance for rounding in one trial, as a multiple of the last bit of 1.
