@@ -60,10 +60,10 @@ pub fn check_refused(reply: json.Doc, code: Str) {
 
 pub const reading: Text = "'value':1,'uncertainty':0.5,'unit':'kg','label':'{"x".repeat(200)}'"
 
-pub fn sum_of_readings(edit client: Client, count: Int) -> Int {
-  var total = client.create("measure", reading)
+pub fn sum_of_readings(edit client: Client, count: Int, fields: Str = reading) -> Int {
+  var total = client.create("measure", fields)
   for _ in 1..count {
-    (before, next) = (total, client.create("measure", reading))
+    (before, next) = (total, client.create("measure", fields))
     total = client.create("add", "'left':{before},'right':{next}")
     for handle in [before, next] { _ = client.call("release", "'handle':{handle}") }
   }

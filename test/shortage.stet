@@ -2,7 +2,11 @@
 import exec
 import json
 import net
-import ./harness { Client }
+import tasks
+import ./harness { Client, reading, sum_of_readings }
+
+// Every byte of this label is escaped in a reply, which makes a breakdown as large as it can be.
+const costly_reading: Text = "'value':1,'uncertainty':1,'unit':'1','label':'{`\u0001`.repeat(200)}'"
 
 // Whether the call was carried out. The only refusals allowed are those for lack of room.
 fn had_room(reply: json.Doc) -> Bool {
@@ -34,11 +38,83 @@ fn fill_server(port: net.Port, op: Str, fields: Str) -> List<Client> {
   }
 }
 
-fn main() {
-  (server, port) = harness.start_server([exec.EnvVar { name: "STET_MEMORY", value: "64M" }])
-  var client = Client.new(port)
-  weight = client.create("measure", harness.reading)
-  _ = client.call("publish", "'name':'weight','handle':{weight}")
-  _ = fill_server(port, "open", "'name':'weight'")
+fn start_small_server() -> (exec.Child, net.Port) {
+  harness.start_server([exec.EnvVar { name: "STET_MEMORY", value: "64M" }])
+}
+
+fn publish(edit client: Client, name: Str, handle: Int) {
+  if not had_room(client.call("publish", "'name':'{name}','handle':{handle}")) {
+    panic("there's no room to publish {name}")
+  }
+}
+
+// A bench that has a lot to lose makes every kind of call, on a server that others have filled by
+// repeating `op`, and are keeping busy with simulations.
+fn check_full_server(op: Str, fields: Str) {
+  (server, port) = start_small_server()
+  var bench = Client.new(port), busy = Client.new(port)
+  for _ in 0..33_000 { _ = bench.create("measure", reading) }
+  (small, large) =
+    (sum_of_readings(edit bench, 256, costly_reading), sum_of_readings(edit bench, 4999))
+  publish(edit bench, "large", large)
+  publish(edit bench, "weight", bench.create("measure", reading))
+
+  simulated = busy.create("open", "'name':'large'")
+  var others = fill_server(port, op, fields)
+  for id in 1..=8 {
+    busy.send(id, "simulate", "'handle':{simulated},'trials':1000000000")
+  }
+
+  for round in 0..20 {
+    for (call, arguments) in [
+      ("measure", reading),
+      ("add", "'left':{large},'right':{large}"),
+      ("power", "'handle':{large},'exponent':1"),
+      ("estimate", "'handle':{large}"),
+      ("publish", "'name':'{round}','handle':{large}"),
+      ("open", "'name':'large'"),
+    ] {
+      _ = had_room(bench.call(call, arguments))
+    }
+
+    if not had_room(bench.call("estimate", "'handle':{small}")) {
+      panic("a small estimate was refused")
+    }
+  }
+
+  for edit other in others { _ = had_room(other.call("measure", reading)) }
   harness.stop_server(server)
+}
+
+// Each of these replies takes megabytes until it's read.
+fn check_large_replies() {
+  (server, port) = start_small_server()
+  var first = Client.new(port), benches = List<Client>()
+  publish(edit first, "large", sum_of_readings(edit first, 4999, costly_reading))
+  for _ in 0..12 { benches.push(Client.new(port)) }
+
+  var handles = List<Int>()
+  for edit bench in benches { handles.push(bench.create("open", "'name':'large'")) }
+  for at, handle in handles {
+    for _ in 0..2 { benches[at].send(0, "estimate", "'handle':{handle}") }
+  }
+
+  _ = tasks.sleep(1s)
+  for edit bench in benches {
+    for _ in 0..2 { _ = had_room(bench.receive(0)) }
+  }
+
+  // There's room again once they've been read.
+  if not had_room(benches[0].call("estimate", "'handle':{handles[0]}")) {
+    panic("a large estimate was refused on an idle server")
+  }
+
+  harness.stop_server(server)
+}
+
+fn main() {
+  check_full_server("open", "'name':'large'")
+  check_full_server("open", "'name':'weight'")
+  check_full_server("measure", reading)
+  check_large_replies()
 }
