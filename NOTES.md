@@ -25,6 +25,7 @@
 - A published name outlives its publisher's connection, and has to be withdrawn before it's used again. Withdrawing it leaves open handles alone.
 - A simulation fails if any step of any trial has no finite value, even a step that would cancel later.
 - A simulation's verdict also allows for floating-point rounding, by one last bit of each step that has a source behind it. The allowance is enough for nine trials in ten, so a calculation whose rare trials round far worse may disagree even though its errors cancel. Its 95% interval is averaged over batches of 10,000 to 19,999 trials.
+- Running simulations share the processors equally, by their steps.
 - A simulation goes on after its handle is released. A shutdown ends it, with `shutting_down` in place of its reply.
 - A silent connection is kept indefinitely. One that stalls for a minute inside a line is closed, and so is one that sends a line that's too long or has no `id`.
-- When memory is short, new handles, new names and estimates with over 256 sources get `server_full`, and the bench keeps what it holds.
+- When memory is short, new handles, new names, estimates with over 256 sources and simulations, even running ones, get `server_full`, and the bench keeps what it holds. A call that needs more memory is refused sooner.

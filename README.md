@@ -88,10 +88,10 @@ The proofs about recipes rest on no handle being used twice. The counter is prov
 - Errors in products, quotients and functions, and the combined uncertainty.
 - That `measure` and `simulate` use the fields that they're given, and the draws, the report and its verdict, with the allowance for rounding.
 - Publishing, opening and withdrawing, and how much room a bench has left.
-- On the built server: the limits, and that quick calls are answered while simulations run (test/run.stet); that canceling or disconnecting stops the work (test/cancel.stet, which needs Linux); and each request's refusal for lack of memory, and the recovery from it (test/memory.stet).
+- On the built server: the limits, that quick calls are answered while simulations run, and that simulations take fair turns (test/run.stet); that canceling or disconnecting stops the work (test/cancel.stet, which needs Linux); each request's refusal for lack of memory, and the recovery from it (test/memory.stet); and that a shortage of memory doesn't end a connection (test/shortage.stet), which rests on measured sizes.
 
 ## The code
 - `talk`, `protocol` and `calls` read a request and carry it out.
 - `quantity`, `recipes`, `steps`, `dimension` and `units` do the arithmetic, and `estimate` reports it.
 - `trial` and `simulation` do the sampling. `board` and `jobs` run it in the background.
-- `bench` holds one connection's quantities, and `catalog` the published ones, each within a `quota`.
+- `bench` holds one connection's quantities, and `catalog` the published ones, each within a `quota`. `memory` says whether the process has room for more.

@@ -1,11 +1,11 @@
 // Carries out requests. Nothing here waits.
 import shared_state
-import server/config
 import ./bench { Bench }
 import ./catalog { Published }
 import ./estimate
 import ./handles { Handle, Handles }
 import ./jobs { Jobs }
+import ./memory
 import ./protocol { Done, OneHandle, Request, success }
 import ./quantity { Quantity }
 import ./quota { Quota }
@@ -16,10 +16,6 @@ import ./units
 
 // A seed that the server picks has to survive a client that reads numbers as floats.
 const seed_count = 1 << 48
-
-// This allows for a label in which every byte is escaped, and for copies of the reply.
-const memory_per_source = 4 << 10
-const small_reply_memory = 1 << 20
 
 // Returns the lines to send now. A simulation's reply comes later, from `Jobs`.
 pub fn answer(edit bench: Bench, request: Request) -> Text {
@@ -99,7 +95,7 @@ fn run(edit bench: Bench, request: Request) -> Text {
 
   id = request.id
   match request.call.value {
-    :measure(call) => success(id, create(edit bench, handle => new_source(handle, call)))
+    :measure(call) => success(id, create(edit bench, 1, handle => new_source(handle, call)))
     :add(call) => success(id, run_binary(edit bench, :add, call))
     :subtract(call) => success(id, run_binary(edit bench, :subtract, call))
     :multiply(call) => success(id, run_binary(edit bench, :multiply, call))
@@ -135,7 +131,7 @@ fn run(edit bench: Bench, request: Request) -> Text {
     }
     :open(call) => {
       opened = shared_state.read(Published, published => published.open(call.name))
-      success(id, create(edit bench, _ => opened))
+      success(id, create(edit bench, opened.recipe.size, _ => opened))
     }
     :withdraw(call) => {
       shared_state.change(Published, (published, _) => published.withdraw(call.name))
@@ -144,8 +140,13 @@ fn run(edit bench: Bench, request: Request) -> Text {
   }
 }
 
-fn create(edit bench: Bench, make: fn(Handle) -> Quantity fails Refusal) -> OneHandle {
-  check_memory()
+// `make` builds a quantity from about `step_count` steps.
+fn create(
+  edit bench: Bench,
+  step_count: Size,
+  make: fn(Handle) -> Quantity fails Refusal,
+) -> OneHandle {
+  check_memory(step_count * memory.per_step + bench.held.size * memory.per_handle)
   handle = Handles.next()
   bench.hold(handle, Frozen.of(make(handle)))
   OneHandle { handle }
@@ -184,7 +185,8 @@ fn run_binary(edit bench: Bench, operation: Binary, call: protocol.Operands) -> 
   }
 
   (left, right) = (bench.get(call.left), bench.get(call.right))
-  create(edit bench, handle => quantity.combine(handle, operation, left, right))
+  step_count = left.recipe.size + right.recipe.size
+  create(edit bench, step_count, handle => quantity.combine(handle, operation, left, right))
 }
 
 fn run_unary(edit bench: Bench, function: Unary, operand_handle: Handle) -> OneHandle {
@@ -196,23 +198,20 @@ fn run_unary(edit bench: Bench, function: Unary, operand_handle: Handle) -> OneH
   }
 
   operand = bench.get(operand_handle)
-  create(edit bench, handle => quantity.apply(handle, function, operand))
+  create(edit bench, operand.recipe.size, handle => quantity.apply(handle, function, operand))
 }
 
-// Near the process's memory limit, a call that took more would end the connection, and the bench
-// would lose its handles.
 fn check_memory(bytes: Int = 0) {
-  claim any config.has_memory_for_growth(asked) returned has_room {
+  claim any memory.has_room_to_grow(asked) returned has_room {
     asked == bytes and succeeds == has_room
   }
 
-  if not config.has_memory_for_growth(bytes) { fail Refusal.server_full }
+  if not memory.has_room_to_grow(bytes) { fail Refusal.server_full }
 }
 
-// There's always room for a small reply, so a bench can still read its results on a full server.
 fn check_memory_for_breakdown(held: Quantity) {
-  bytes = held.contributions.size * memory_per_source
-  if bytes > small_reply_memory { check_memory(bytes) }
+  bytes = held.contributions.size * memory.per_source
+  if bytes > memory.small_reply { check_memory(bytes) }
 }
 
 // The terms that the claims above use.

@@ -2,6 +2,7 @@
 import cores
 import tasks
 import ./board { Board, Job }
+import ./memory
 import ./protocol
 import ./refusal { Refusal }
 import ./simulation { Plan, Progress, Report }
@@ -50,6 +51,7 @@ fn run(job: Job, changed: tasks.Notify) -> Report {
 fn take_turns(plan: Plan) -> Report? {
   var progress = Progress.new()
   while not plan.is_complete(progress) {
+    if not memory.has_room_to_work(memory.for_turns) { fail Refusal.server_full }
     progress = try cores.compute(() => plan.take_turn(progress))
   }
 

@@ -42,6 +42,7 @@ fn main() {
   check_refused(client.call("power", "'handle':{large},'exponent':2"), "server_full")
   check_refused(client.call("publish", "'name':'late','handle':{large}"), "server_full")
   check_refused(client.call("estimate", "'handle':{large}"), "server_full")
+  check_refused(client.call("simulate", "'handle':{large}"), "server_full")
   check_refused(other.call("measure", reading), "server_full")
   check_refused(other.call("open", "'name':'early'"), "server_full")
 
@@ -51,6 +52,7 @@ fn main() {
   for handle in filling { check_done(edit client, "release", "'handle':{handle}") }
 
   check_estimate(edit client, large, small_breakdown + 1)
+  _ = client.call("simulate", "'handle':{large},'trials':10000").at("result").at("agrees").bool()
   check_done(edit client, "publish", "'name':'late','handle':{large}")
   check_estimate(edit other, other.create("open", "'name':'late'"), small_breakdown + 1)
   harness.stop_server(server)
