@@ -68,10 +68,11 @@ Every request has an integer `id` and an `op`. Its reply has the same `id`, and 
 - No request changes or drops a quantity that the bench holds, except the one that it releases. So releasing a source leaves it in all that was derived from it. A refused request leaves the bench exactly as it was.
 - Adding or subtracting two quantities whose dimensions differ is refused, as `incompatible_units` or, if memory is short, `server_full`. No other sum or difference is called incompatible. Working out a dimension, from a written unit or for a result, is only tested.
 - Subtracting a handle from itself gives exactly zero with zero uncertainty, unless memory or a limit refuses it. An estimate reports those zeros in any unit that it accepts.
-- Arithmetic does the operation that was asked for on the handles that were named, and an estimate is of the handle that was named. An `add`, `subtract`, `multiply` or `divide` of held handles is refused only by the calculation itself, or by memory or a limit.
+- Arithmetic does the operation that was asked for on the handles that were named, and an estimate is of the handle that was named. An `add`, `subtract`, `multiply` or `divide` of held handles is refused only for its units, for a value or a contribution that isn't finite, or by memory or a limit.
 - A request that names a handle which the bench doesn't hold is refused.
 
 **Of quantities.**
+- A derived quantity's value is its operation's result on its operands' values, by the same formula that a simulation uses.
 - A derived quantity has exactly the sources of its operands. In a sum a source's two contributions are added, and in a difference they're subtracted.
 - A quantity's recipe, which is what a simulation repeats, has exactly the sources that its estimate counts, and each step comes after its operands.
 - A derived quantity's recipe keeps its operands' steps unchanged, provided that a handle which is in both stands for the same step in each.
@@ -85,7 +86,8 @@ Every request has an integer `id` and an `op`. Its reply has the same `id`, and 
 The proofs about recipes rest on no handle being used twice. The counter is proved to rise, but no proof follows its numbers from one connection to another. So each calculation checks that its handle is new to its operands, and that they agree on which of their shared steps are sources. If that ever failed, it would end the connection.
 
 ## What's only tested
-- Errors in products, quotients and functions, and the combined uncertainty.
+- Each operation's formula, the errors in products, quotients and functions, and the combined uncertainty.
+- Converting between units, and so every nonzero figure in a reply.
 - That `measure` and `simulate` use the fields that they're given, and the draws, the report and its verdict, with the allowance for rounding.
 - Publishing, opening and withdrawing, and how much room a bench has left.
 - On the built server: the limits, that quick calls are answered while simulations run, and that simulations take fair turns (test/run.stet); that canceling or disconnecting stops the work (test/cancel.stet, which needs Linux); each request's refusal for lack of memory, and the recovery from it (test/memory.stet); and that a shortage of memory doesn't end a connection (test/shortage.stet), which rests on measured sizes.

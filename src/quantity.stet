@@ -65,6 +65,22 @@ pub fn combine(id: Handle, operation: Binary, left: Quantity, right: Quantity) -
 
   claim if operation is :subtract and identical(left, right) { succeeds and result.is_exact_zero() }
 
+  // **Values.** The value is the one that a trial gets from the same step.
+  claim if succeeds { result.value == operation.value(left.value, right.value) }
+
+  // Nothing is refused but for its units, or for a value or a contribution that isn't finite.
+  claim succeeds
+    or Binary.dimension failed _
+    or not operation.value(left.value, right.value).is_finite()
+    or any source: Handle {
+      not operation.error(
+        left.value,
+        right.value,
+        left.contribution(source),
+        right.contribution(source),
+      ).is_finite()
+    }
+
   // **Sources.** The result has every source of either operand, and no other.
   claim if succeeds {
     every source: Handle {
@@ -119,6 +135,7 @@ pub fn combine(id: Handle, operation: Binary, left: Quantity, right: Quantity) -
 pub fn apply(id: Handle, function: Unary, operand: Quantity) -> Quantity {
   require not operand.recipe.has(id)
 
+  claim if succeeds { result.value == function.value(operand.value) }
   claim if succeeds {
     every source: Handle {
       result.contributions.has(source) == operand.contributions.has(source)
