@@ -1,13 +1,7 @@
 # Notes
 
 ## Open questions
-- **Do benches share a reference weight across connections?** Taken as yes. A handle belongs to its connection, and a quantity can be published under a name for others to open.
-- **Who may connect?** The spec names no accounts, so there's no sign-in. Anyone who reaches the port can open or withdraw a published name, or use up the room for them.
-- **Should anything survive a restart?** Taken as no. Reference weights have to be published again.
-- **When does a simulation confirm an estimate?** Taken as when its mean and its standard deviation are each off by at most 5% of the estimated uncertainty.
 - **Should one unreadable line cost a bench its handles?** Taken as yes, since the sender may be speaking another protocol. But a blank line does it, and so does a label that isn't UTF-8, or the bare `NaN` that Python writes for a failed reading. A connection that has made a valid call could instead be refused and kept.
-- **Is a quantity minus itself a plain zero from then on?** Taken as no: it keeps its sources and its steps. So its root is refused, its simulation fails wherever the quantity's own would, and a quantity of 10,000 steps can't be subtracted from itself. It could instead become a constant, with an empty breakdown.
-- **Should a result that's too small for a float be refused?** Taken as no, so (1e-200 ± 10%)² is reported as 0 ± 0, and its simulation agrees. It could instead be refused, as an overflow is.
 
 ## Rules that always hold
 1. A quantity minus itself is exactly zero, with zero uncertainty.
@@ -20,15 +14,18 @@
 8. No request changes a bench's other quantities, and a refused one leaves the bench as it was.
 
 ## Other rules
-- Numbers are 64-bit floats, so a value has about 16 digits, and a product below about 1e-308 fades to zero. One that overflows is refused.
+- Numbers are 64-bit floats, so a value has about 16 digits. A result that's too small for one fades to zero, and its simulation then agrees. One that overflows is refused.
+- A quantity minus itself keeps its sources and its steps, since users want to see what canceled. So its root is refused, its simulation fails wherever the quantity's own would, and a quantity of 10,000 steps can't be subtracted from itself.
 - A source that has canceled stays in the breakdown, with a contribution of 0. In a tie, the older source comes first.
 - `exp` and `ln` need a plain number, and `sqrt` a unit whose exponents are all even. The root of zero is refused unless it has no sources.
 - A unit with `*` after `/` is refused as ambiguous.
 - Handle numbers aren't consecutive, and aren't used again until the server restarts.
+- Benches share a quantity by `publish`. There's no sign-in, so anyone who reaches the port may open or withdraw a name, or use up the room for names.
+- Nothing survives a restart, so reference weights have to be published again.
 - A published name outlives its publisher's connection, and has to be withdrawn before it's used again. Withdrawing it leaves open handles alone.
 - A simulation fails if any step of any trial has no finite value, even a step that would cancel later.
-- A simulation's verdict also allows for floating-point rounding, by one last bit of each step that has a source behind it. The allowance is enough for nine trials in ten, so a calculation whose rare trials round far worse may disagree even though its errors cancel. Its 95% interval is averaged over batches of 10,000 to 19,999 trials.
+- A simulation agrees when its mean and its standard deviation are each off by at most 5% of the estimated uncertainty. The verdict also allows for floating-point rounding, by one last bit of each step that has a source behind it. The allowance is enough for nine trials in ten, so a calculation whose rare trials round far worse may disagree even though its errors cancel. Its 95% interval is averaged over batches of 10,000 to 19,999 trials.
 - Running simulations share the processors equally, by their steps.
-- A simulation goes on after its handle is released. A shutdown ends it, with `shutting_down` in place of its reply.
+- A simulation goes on after its handle is released. A shutdown ends it, with `shutting_down` in place of its reply. Closing the sending side cancels it, with no reply.
 - A silent connection is kept indefinitely. One that stalls for a minute inside a line is closed, and so is one that sends a line that's too long, isn't JSON or has no `id`.
-- When memory is short, new handles, new names, estimates with over 256 sources and simulations, even running ones, get `server_full`, and the bench keeps what it holds. A call that needs more memory is refused sooner.
+- When memory is short, new handles, new names, estimates with over 256 sources and simulations, even running ones, get `server_full`, and the bench keeps what it holds. A call that needs more memory is refused sooner. A sum of mixed units may then get `server_full` in place of `incompatible_units`.

@@ -58,6 +58,7 @@ Every request has an integer `id` and an `op`. Its reply has the same `id`, and 
 | Limit | |
 |-|-|
 | A request | 4,096 bytes, with 200 for a label or a name |
+| A number | A 64-bit float. A result above about 1e308 is refused. One below about 1e-308 fades to zero with no warning, so (1e-200 ± 10%)² is 0 ± 0 |
 | An exponent | ±99 |
 | A quantity | 10,000 steps, counting each measurement and operation behind it once |
 | A connection's handles, and likewise all published names | 100,000, with 2,000,000 steps between them |
