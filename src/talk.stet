@@ -28,6 +28,14 @@ pub fn handle_connection(edit connection: listener.Connection) {
 }
 
 fn converse(edit connection: listener.Connection, changed: tasks.Notify) {
+  // **Staying open.** Once a request has been parsed, this only ends if a read or a write fails.
+  claim if succeeds { protocol.parse never returned _ }
+
+  // **Whole requests.** Nothing is carried out but what the latest line was parsed as.
+  claim before calls.answer(_, request) {
+    last protocol.parse returned parsed and identical(parsed, request)
+  }
+
   var bench = Bench.new()
   loop {
     for reply in Jobs.take_replies() { connection.send(reply) }

@@ -1,6 +1,6 @@
 // What becomes of lines that aren't requests.
 import json
-import server/scenarios { write_bytes }
+import server/scenarios { checkpoint, send_sigterm, wait, write_bytes }
 import ./client { call, create, outcome, request, with_server }
 
 with scenarios
@@ -108,5 +108,173 @@ test "a well-formed request establishes a connection, even if it's refused" {
     lines =
       request(1, "open", "'name':'never published'") + "hello\n" + request(1, "measure", reference)
     expect exchange("a", lines) == ["1 unknown_name", "null bad_request", `1 {"handle":1}`]
+  })
+}
+
+// Each of these would be noticed if it were carried out.
+table Change | fields: Str {
+  measure    | reference
+  release    | "'handle':1"
+  withdraw   | "'name':'reference'"
+  cancel     | "'request':2"
+}
+
+// `id` is the JSON that comes before "op". The line has no ending.
+fn Change.line(self, id: Str = "'id':9,") -> Text {
+  "\{{id}'op':'{@name}',{@fields}}".replace("'", "\"")
+}
+
+table BadId | json: Str {
+  missing   | ""
+  null      | "'id':null,"
+  quoted    | "'id':'9',"
+  fraction  | "'id':9.5,"
+  huge      | "'id':99999999999999999999,"
+  repeated  | "'id':9,'id':8,"
+}
+
+table Space       | text: Str {
+  space           | " "
+  tab             | "\t"
+  carriage_return | "\r"
+}
+
+type Padding = Int where 0 <= it <= 13_000
+
+type Line =
+  | estimate
+  | blank(List<Space>)
+  | noise(List<u8>)
+  | cut_short(Change, size: u8)
+  | unaddressed(Change, BadId)
+  | overlong(before: Padding, Change?, after: Padding)
+
+fn Line.bytes(self) -> List<u8> {
+  match self {
+    :estimate => concat([estimate_request(4)])
+    :blank(spaces) => concat([spaces.map(space => space.text).join(""), "\n"])
+    :noise(bytes) => concat([bytes.replace("\n", ""), "!\n"])  // No JSON ends with a "!".
+    :cut_short(change, size) =>
+      concat([change.line().trim_suffix("}").first_bytes(Int(size) + 1), "\n"])
+    :unaddressed(change, id) => concat([change.line(id.json), "\n"])
+    :overlong(before, change, after) => {
+      text = " ".repeat(before) + (change?.line() else "") + " ".repeat(after)
+      concat([text.pad_end(4097), "\n"])
+    }
+  }
+}
+
+// What an established connection is owed for this line.
+fn Line.reply(self) -> Text? {
+  match self {
+    :estimate => "4 {intact}"
+    :blank(_) => none
+    :noise(_) | :cut_short(_, _) | :unaddressed(_, _) => "null bad_request"
+    :overlong(_, _, _) => "null line_too_long"
+  }
+}
+
+type PieceSize = Int where 1 <= it <= 5000
+
+// Sends pieces of these sizes, each followed by a pause, and then the rest.
+fn exchange_in_pieces(bench: Str, bytes: [u8], sizes: [PieceSize]) -> List<Text> {
+  var replies = List<Text>(), sent = 0
+  for size in sizes {
+    piece = bytes[sent..].first_items(size)
+    replies.append(exchange(bench, piece))
+    sent += piece.size
+  }
+
+  replies + exchange(bench, bytes[sent..])
+}
+
+test "however lines arrive, each faulty one gets one reply in its place, and changes nothing" (
+  lines: List<Line>,
+  sizes: List<PieceSize>,
+) {
+  with_reference(() => {
+    expect call("a", "publish", "'name':'reference','handle':1") == `{}`
+    expect exchange_in_pieces("a", lines.flat_map(line => line.bytes()), sizes)
+      == lines.filter_map(line => line.reply())
+    expect create("b", "open", "'name':'reference'") == 2
+  })
+}
+
+test "no faulty line ends a simulation" (line: Line) {
+  with_reference(() => {
+    lines = concat([
+      request(2, "simulate", "'handle':1,'trials':1000000000"),
+      line.bytes(),
+      request(3, "cancel", "'request':2"),
+    ])
+    expect exchange("a", lines) == [line].filter_map(sent => sent.reply()) + ["2 canceled", `3 {}`]
+  })
+}
+
+test "another protocol's opening doesn't close an established connection" {
+  opening = each("GET / HTTP/1.1\r\n", "\u{16}\u{3}\u{1}\u{2}\u{0}\u{1}\n")
+  with_reference(() => { expect exchange("a", opening) == ["null bad_request"] })
+}
+
+test "only spaces, tabs and carriage returns are blank, and only within the size limit" {
+  with_server(() => {
+    expect exchange("a", " \t\r ".repeat(1024) + "\n") == []
+    expect exchange("a", " ".repeat(4097) + "\n") == ["no id: line_too_long", "closed"]
+    for other in ["\u{0}", "\u{b}", "\u{c}", "\u{a0}", "\u{feff}"] {
+      expect exchange("a", "{other}\n") == ["no id: bad_request", "closed"]
+    }
+  })
+}
+
+test "a simulation is answered while a line that's too long is still arriving" {
+  with_reference(() => {
+    simulate = request(2, "simulate", "'handle':1,'trials':10000,'seed':1")
+    report = exchange("a", simulate)
+    expect exchange("a", simulate + " ".repeat(5000)).sorted() == report + ["null line_too_long"]
+    expect exchange("a", release_request(3)) == []
+  })
+}
+
+test "a minute's stall inside a line closes an established connection, however long the line" {
+  size = each(1, 4096, 4097, 4098, 8192, 8194, 100_000)
+  with_server(() => {
+    _ = create("a", "measure", reference)
+
+    // Until a line ends, the listener allows one more byte, which may be the CR of a CRLF.
+    expect exchange("a", " ".repeat(size)) == if size > 4097 { ["null line_too_long"] } else { [] }
+    wait(55s)
+    expect exchange("a", "") == []
+    wait(5s)
+    expect exchange("a", "") == ["no id: timed_out", "closed"]
+  })
+}
+
+test "a line that's too long may take minutes, if it keeps coming" {
+  with_reference(() => {
+    expect exchange("a", " ".repeat(5000)) == ["null line_too_long"]
+    for piece in ["x", " ".repeat(5000), "x", "\n"] {
+      wait(50s)
+      expect exchange("a", piece) == []
+    }
+  })
+}
+
+test "a bench may be silent after a blank or faulty line" {
+  line = each("", "hello", "x".repeat(5000))
+  with_reference(() => {
+    _ = exchange("a", "{line}\n")
+    wait(2h)
+  })
+}
+
+test "a shutdown doesn't wait for the rest of a line that's too long" {
+  with_server(() => {
+    _ = create("a", "measure", reference)
+    expect exchange("a", " ".repeat(5000)) == ["null line_too_long"]
+    since = checkpoint()
+    send_sigterm()
+    expect since.exit_codes() == [0]
+    expect checkpoint().at - since.at < 1000
+    expect exchange("a", "") == ["no id: shutting_down", "closed"]
   })
 }

@@ -36,6 +36,13 @@ pub fn Client.send(edit self, id: Int, op: Str, fields: Str) {
   @lines.send("\{'id':{id},'op':'{op}',{fields}}\n".replace("'", "\""))
 }
 
+pub fn Client.send_text(edit self, text: Str) { @lines.send(text) }
+
+pub fn Client.check_next_line(edit self, expected: Str) {
+  line = @lines.read_line(16 << 20).utf8_lossy()
+  if line != expected { panic("expected {expected}: {line}") }
+}
+
 // A connection's last line has no id.
 pub fn Client.receive(edit self, id: Int?) -> json.Doc {
   reply = json.parse(@lines.read_line(16 << 20))
@@ -55,6 +62,16 @@ pub fn Client.create(edit self, op: Str, fields: Str) -> Int {
 pub fn check_refused(reply: json.Doc, code: Str) {
   if reply.at("error").at("code").as_text() != code {
     panic("expected {code}: {reply.root().json()}")
+  }
+}
+
+pub const reference = "'value':100,'uncertainty':0.5,'unit':'g'"
+
+pub fn check_reference(edit client: Client, handle: Int) {
+  reply = client.call("estimate", "'handle':{handle},'unit':'g'")
+  estimate = reply.at("result")
+  if estimate.at("value").as_float() != 100.0 or estimate.at("uncertainty").as_float() != 0.5 {
+    panic("the reference isn't intact: {reply.root().json()}")
   }
 }
 
