@@ -1,7 +1,7 @@
 # Notes
 
 ## Open questions
-- **Should one unreadable line cost a bench its handles?** Taken as yes, since the sender may be speaking another protocol. But a blank line does it, and so does a label that isn't UTF-8, or the bare `NaN` that Python writes for a failed reading. A connection that has made a valid call could instead be refused and kept.
+None.
 
 ## Rules that always hold
 1. A quantity minus itself is exactly zero, with zero uncertainty.
@@ -12,6 +12,9 @@
 6. A simulation never holds up a quick call, stops working when it's canceled or its connection closes, and is answered once.
 7. No bench can use or release another's handles.
 8. No request changes a bench's other quantities, and a refused one leaves the bench as it was.
+9. No complete line, whatever its bytes, closes an established connection, which is one that has sent a well-formed request.
+10. No part of an unreadable or overlong line is ever carried out. It leaves the bench's handles and simulations, and the published names, as they were.
+11. On an established connection, each unreadable or overlong line gets exactly one reply, in its place.
 
 ## Other rules
 - Numbers are 64-bit floats, so a value has about 16 digits. A result that's too small for one fades to zero, and its simulation then agrees. One that overflows is refused.
@@ -27,5 +30,6 @@
 - A simulation agrees when its mean and its standard deviation are each off by at most 5% of the estimated uncertainty. The verdict also allows for floating-point rounding, by one last bit of each step that has a source behind it. The allowance is enough for nine trials in ten, so a calculation whose rare trials round far worse may disagree even though its errors cancel. Its 95% interval is averaged over batches of 10,000 to 19,999 trials.
 - Running simulations share the processors equally, by their steps.
 - A simulation goes on after its handle is released. A shutdown ends it, with `shutting_down` in place of its reply. Closing the sending side cancels it, with no reply.
-- A silent connection is kept indefinitely. One that stalls for a minute inside a line is closed, and so is one that sends a line that's too long, isn't JSON or has no `id`.
+- A silent connection is kept indefinitely. One that stalls for a minute inside a line is closed, even if the line is being discarded.
+- `line_too_long` is sent once the line is seen to be too long, without waiting for its newline. Simulations are answered while the rest arrives. A line's ending, LF or CRLF, doesn't count toward its size.
 - When memory is short, new handles, new names, estimates with over 256 sources and simulations, even running ones, get `server_full`, and the bench keeps what it holds. A call that needs more memory is refused sooner. A sum of mixed units may then get `server_full` in place of `incompatible_units`.

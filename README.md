@@ -53,7 +53,9 @@ Every request has an integer `id` and an `op`. Its reply has the same `id`, and 
 - **Estimating.** The uncertainty is to first order. A breakdown names each source by the handle that `measure` gave it, with its signed `contribution` and its `share` of the variance. Results are in SI base units unless you give a `unit`.
 - **Simulating.** `trials` is a million by default. `low` and `high` enclose the middle 95%. `agrees` means that the mean and the uncertainty both match the estimate to within 5% of its uncertainty. The same calculation, `trials` and `seed` give the same report. Keep your sending side open until it arrives, since closing it cancels your simulations.
 - **Units** are written like `g/cm^3` or `kg*m/s^2`. `g m s A K mol cd L Hz N Pa bar J W V ohm` take the prefixes `p n u µ m c d h k M G`, and `1 % ppm t ct lb oz ozt min h` take none. Give temperatures in `K`.
-- **Errors.** A malformed request gets `bad_request`, and src/refusal.stet lists the other refusals. An error with no `id` is the connection's last line.
+- **Errors.** A malformed request gets `bad_request`, and src/refusal.stet lists the other refusals. An error with no `id` member at all is the connection's last line.
+- **Unreadable lines.** A connection is *established* by its first well-formed request, which is one that doesn't get `bad_request`, even if it's refused for another reason. From then on, a line that isn't JSON in UTF-8, or has no usable `id`, gets `bad_request`, and one that's over the size limit gets `line_too_long`. That reply has `"id":null` and comes in the line's place. None of the line is carried out, and the bench keeps its handles and simulations. Until it's established, such a line closes the connection.
+- **Blank lines,** with nothing but spaces, tabs and carriage returns, are ignored on any connection if they're within the size limit.
 
 | Limit | |
 |-|-|
@@ -71,6 +73,10 @@ Every request has an integer `id` and an `op`. Its reply has the same `id`, and 
 - Subtracting a handle from itself gives exactly zero with zero uncertainty, unless memory or a limit refuses it. An estimate reports those zeros in any unit that it accepts.
 - Arithmetic does the operation that was asked for on the handles that were named, and an estimate is of the handle that was named. An `add`, `subtract`, `multiply` or `divide` of held handles is refused only for its units, for a value or a contribution that isn't finite, or by memory or a limit.
 - A request that names a handle which the bench doesn't hold is refused.
+
+**Of a connection.**
+- Once it's established, the loop that reads its lines never hangs up over one that's unreadable or too long. That leaves out a panic, and the listener's own reasons to end it, such as a stall, a shutdown or a failed write. That no line's bytes cause one of those is only tested.
+- Only a request that has just been parsed is carried out. Keeping all of an overlong line from the parser is only tested.
 
 **Of quantities.**
 - A derived quantity's value is its operation's result on its operands' values, by the same formula that a simulation uses.
@@ -91,7 +97,8 @@ The proofs about recipes rest on no handle being used twice. The counter is prov
 - Converting between units, and so every nonzero figure in a reply.
 - That `measure` and `simulate` use the fields that they're given, and the draws, the report and its verdict, with the allowance for rounding.
 - Publishing, opening and withdrawing, and how much room a bench has left.
-- On the built server: the limits, that quick calls are answered while simulations run, and that simulations take fair turns (test/run.stet); that canceling or disconnecting stops the work (test/cancel.stet, which needs Linux); each request's refusal for lack of memory, and the recovery from it (test/memory.stet); and that a shortage of memory doesn't end a connection (test/shortage.stet), which rests on measured sizes.
+- That each unreadable or overlong line gets one reply in its place, that a blank one gets none, and when a new connection is closed.
+- On the built server: that a line larger than its memory is discarded (test/long_line.stet); the limits, that quick calls are answered while simulations run, and that simulations take fair turns (test/run.stet); that canceling or disconnecting stops the work (test/cancel.stet, which needs Linux); each request's refusal for lack of memory, and the recovery from it (test/memory.stet); and that a shortage of memory doesn't end a connection (test/shortage.stet), which rests on measured sizes.
 
 ## The code
 - `talk`, `protocol` and `calls` read a request and carry it out.

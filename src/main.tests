@@ -47,7 +47,7 @@ test "a faulty request is refused, and the connection keeps its handles" {
   })
 }
 
-test "a line with no id closes the connection, and the lines after it aren't run" {
+test "a line with no id closes a new connection, and the lines after it aren't run" {
   with_server(() => {
     reply = write_bytes("a", "hello\n" + request(1, "measure", reading), 1s)
     expect outcome(reply.bytes().utf8_lossy()) == "bad_request"
@@ -55,7 +55,7 @@ test "a line with no id closes the connection, and the lines after it aren't run
   })
 }
 
-test "a line that's too long, or is never finished, closes the connection" {
+test "a line that's too long, or is never finished, closes a new connection" {
   with_server(() => {
     expect outcome(send("a", " ".repeat(4097) + "\n")) == "line_too_long"
 

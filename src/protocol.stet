@@ -54,6 +54,8 @@ pub data OneHandle is Json { handle: Handle }
 // The result of a call that has nothing to return.
 pub data Done is Json {}
 
+pub fn is_blank(line: [u8]) -> Bool { line.all(byte => byte is ' ' | '\t' | '\r') }
+
 // It's strict so that a misspelled field is refused, and doesn't silently take its default.
 pub fn parse(line: [u8]) -> Request { json.decode_strict<Request>(line, accepts_non_finite: false) }
 
@@ -70,9 +72,15 @@ pub fn success<T: Json>(id: RequestId, value: T) -> Text {
 
 pub fn refusal(id: RequestId, reason: Refusal) -> Text { failure(id, reason.name, reason.message) }
 
-data Failure is Json { id: RequestId?, error: Problem }
+data Failure { id: RequestId?, error: Problem }
+Failure is Json { writes_null = true }
 
-// A failure without an id is about the whole connection, and is its last line.
+// Refuses one line. The id is null if the line has no usable one.
 pub fn failure(id: RequestId?, code: Str, message: Str) -> Text {
   json.encode(Failure { id, error: Problem { code, message } }) + "\n"
+}
+
+// A connection's last line, which a client can tell by its having no `id` member at all.
+pub fn goodbye(code: Str, message: Str) -> Text {
+  json.object().put("error", Problem { code, message }).finish() + "\n"
 }

@@ -9,6 +9,7 @@ import ./jobs { Jobs }
 import ./protocol
 
 const max_line_size = 4096
+const too_long_message: Text = "the limit is {max_line_size} bytes"
 
 pub const options: listener.Options = listener.Options {
   // A bench may be silent for hours while a weight settles, and would lose its handles if it were
@@ -28,38 +29,71 @@ pub fn handle_connection(edit connection: listener.Connection) {
 }
 
 fn converse(edit connection: listener.Connection, changed: tasks.Notify) {
-  // **Staying open.** Once a request has been parsed, this only ends if a read or a write fails.
+  // **Staying open.** Once a request has been parsed, this never hangs up, even for a long line.
   claim if succeeds { protocol.parse never returned _ }
+  claim if fails :too_long {
+    protocol.parse never returned _ or listener.Connection.send failed _
+  }
 
   // **Whole requests.** Nothing is carried out but what the latest line was parsed as.
   claim before calls.answer(_, request) {
     last protocol.parse returned parsed and identical(parsed, request)
   }
 
-  var bench = Bench.new()
+  // Until a client has sent a well-formed request, it may be speaking some other protocol.
+  var bench = Bench.new(), is_established = false
+  loop {
+    invariant is_established or protocol.parse never returned _
+
+    line = next_line(edit connection, changed) catch :too_long {
+      if not is_established { fail listener.EndReason.too_long }
+      connection.send(protocol.failure(none, "line_too_long", too_long_message))
+      discard_long_line(edit connection, changed)
+      continue
+    }
+
+    if protocol.is_blank(line) { continue }
+    request = protocol.parse(line) catch problem {
+      id = protocol.find_id(line)
+      if id is none and not is_established {
+        return connection.send(protocol.goodbye("bad_request", "{problem}"))
+      }
+
+      connection.send(protocol.failure(id, "bad_request", "{problem}"))
+      continue
+    }
+
+    is_established = true
+    connection.send(calls.answer(edit bench, request))
+  }
+}
+
+// While it waits for the line, this sends the reply of each simulation that ends.
+fn next_line(edit connection: listener.Connection, changed: tasks.Notify) -> List<u8> {
   loop {
     for reply in Jobs.take_replies() { connection.send(reply) }
 
     connection.mark_idle()  // A shutdown doesn't wait for a connection that is between requests.
-    line = connection.read_line_or(max_line_size, changed, () => Jobs.has_reply()) else continue
-    request = protocol.parse(line) catch problem {
-      id = protocol.find_id(line)
-      connection.send(protocol.failure(id, "bad_request", "{problem}"))
-      if id is none { return }  // The client may be speaking some other protocol.
-      continue
-    }
+    return connection.read_line_or(max_line_size, changed, () => Jobs.has_reply()) else continue
+  }
+}
 
-    connection.send(calls.answer(edit bench, request))
+// The listener's `skip_line` would hold back simulations' replies until the line had ended.
+fn discard_long_line(edit connection: listener.Connection, changed: tasks.Notify) {
+  loop {
+    connection.skip(max_line_size)  // Some of the line is left, so a stall in it still times out.
+    _ = next_line(edit connection, changed) catch :too_long { continue }
+    return
   }
 }
 
 // The listener calls this whenever a connection ends, unless handle_connection returned normally.
 pub fn send_goodbye(socket: net.Conn, reason: listener.EndReason) {
   goodbye = match reason {
-    :full => protocol.failure(none, "server_full", "there's no room for this connection")
-    :draining => protocol.failure(none, "shutting_down", "the server is stopping")
-    :idle => protocol.failure(none, "timed_out", "the rest of the line didn't arrive")
-    :too_long => protocol.failure(none, "line_too_long", "the limit is {max_line_size} bytes")
+    :full => protocol.goodbye("server_full", "there's no room for this connection")
+    :draining => protocol.goodbye("shutting_down", "the server is stopping")
+    :idle => protocol.goodbye("timed_out", "the rest of the line didn't arrive")
+    :too_long => protocol.goodbye("line_too_long", too_long_message)
     :stopped(_) | :closed | :aborted => return
   }
 

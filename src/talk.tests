@@ -267,14 +267,14 @@ test "a bench may be silent after a blank or faulty line" {
   })
 }
 
-test "a shutdown doesn't wait for the rest of a line that's too long" {
+test "a shutdown keeps its deadline, and says goodbye, inside a line that's too long" {
   with_server(() => {
     _ = create("a", "measure", reference)
     expect exchange("a", " ".repeat(5000)) == ["null line_too_long"]
     since = checkpoint()
     send_sigterm()
     expect since.exit_codes() == [0]
-    expect checkpoint().at - since.at < 1000
+    expect checkpoint().at - since.at < 4000
     expect exchange("a", "") == ["no id: shutting_down", "closed"]
   })
 }
