@@ -7,10 +7,22 @@ import tasks
 import server/listener
 
 // The program's path is in PROGRAM, and a free port is in PORT.
-pub fn start_server(take variables: List<exec.EnvVar> = []) -> (exec.Child, net.Port) {
+pub fn start_server(
+  take variables: List<exec.EnvVar> = [],
+  max_files: Int? = none,
+) -> (exec.Child, net.Port) {
   program = Env.get("PROGRAM") else panic("PROGRAM isn't set")
   port = settings.port("PORT") else panic("PORT isn't set")
-  command = exec.any_program(program, ["--listen", "127.0.0.1:{port}"])
+  arguments: List<Text> = ["--listen", "127.0.0.1:{port}"]
+  command = if max_files is some(limit) {
+    exec.any_program(
+      "sh",
+      ["-c", `ulimit -n "$0" && exec "$@"`, "{limit}", "{program}"] + arguments,
+    )
+  } else {
+    exec.any_program(program, arguments)
+  }
+
   options = exec.Start { output: :pipe, error: :inherit, settings: variables }
   :started(server) = exec.start(command, options) else panic("the server didn't start")
   if Exec.stream(server, :output)?.next() is none { panic("the server didn't start") }
@@ -41,6 +53,11 @@ pub fn Client.send_text(edit self, text: Str) { @lines.send(text) }
 pub fn Client.check_next_line(edit self, expected: Str) {
   line = @lines.read_line(16 << 20).utf8_lossy()
   if line != expected { panic("expected {expected}: {line}") }
+}
+
+pub fn Client.check_closed(edit self) {
+  _ = @lines.read_some(1) catch :closed { return }
+  panic("the server sent more after its last line")
 }
 
 // A connection's last line has no id.
