@@ -77,6 +77,7 @@ Every request has an integer `id` and an `op`. Its reply has the same `id`, and 
 **Of a connection.**
 - Once it's established, the loop that reads its lines never hangs up over one that's unreadable or too long. That leaves out a panic, and the listener's own reasons to end it, such as a stall, a shutdown or a failed write. That no line's bytes cause one of those is only tested.
 - Only a request that has just been parsed is carried out. Keeping all of an overlong line from the parser is only tested.
+- When the listener reports that it's closing one for lack of room, a shutdown, a stall or a long line, the server tries to write a last line. What that says is only tested.
 
 **Of quantities.**
 - A derived quantity's value is its operation's result on its operands' values, by the same formula that a simulation uses.

@@ -89,6 +89,9 @@ fn discard_long_line(edit connection: listener.Connection, changed: tasks.Notify
 
 // The listener calls this whenever a connection ends, unless handle_connection returned normally.
 pub fn send_goodbye(socket: net.Conn, reason: listener.EndReason) {
+  // A last line is written, unless the client has gone or may have had just part of a reply.
+  claim reason is :stopped(_) | :closed | :aborted or Net.write called
+
   goodbye = match reason {
     :full => protocol.goodbye("server_full", "there's no room for this connection")
     :draining => protocol.goodbye("shutting_down", "the server is stopping")
