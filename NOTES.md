@@ -1,7 +1,7 @@
 # Notes
 
 ## Open questions
-None.
+- **Should a slow line cost a bench its place on a full server?** Left as yes. When there's no room for a newcomer, a bench that has spent over a minute trickling one line may get `server_full` and be closed, even if it's established and never stalled for a minute. It could instead always keep its place.
 
 ## Rules that always hold
 1. A quantity minus itself is exactly zero, with zero uncertainty.
