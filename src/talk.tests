@@ -166,11 +166,14 @@ fn Line.bytes(self) -> List<u8> {
 
 // What an established connection is owed for this line.
 fn Line.reply(self) -> Text? {
+  bytes = @bytes()
+  ending_size = if bytes.ends_with("\r\n") { 2 } else { 1 }
+  if bytes.size - ending_size > 4096 { return "null line_too_long" }
+
   match self {
     :estimate => "4 {intact}"
     :blank(_) => none
-    :noise(_) | :cut_short(_, _) | :unaddressed(_, _) => "null bad_request"
-    :overlong(_, _, _) => "null line_too_long"
+    else => "null bad_request"
   }
 }
 
