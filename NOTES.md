@@ -1,7 +1,7 @@
 # Notes
 
 ## Open questions
-- **Should a slow line cost a bench its place on a full server?** Left as yes. When there's no room for a newcomer, a bench that has spent over a minute trickling one line may get `server_full` and be closed, even if it's established and never stalled for a minute. It could instead always keep its place.
+None.
 
 ## Rules that always hold
 1. A quantity minus itself is exactly zero, with zero uncertainty.
@@ -15,11 +15,18 @@
 9. No complete line, whatever its bytes, closes an established connection, which is one that has sent a well-formed request.
 10. No part of an unreadable or overlong line is ever carried out. It leaves the bench's handles and simulations, and the published names, as they were.
 11. On an established connection, each unreadable or overlong line gets exactly one reply, in its place.
+12. A statement never shows less uncertainty than `expanded`, beyond one part in a billion.
+13. A certificate's value and uncertainty are exactly the estimate's, and asking for one changes nothing.
+14. A source counts once in a certificate's `dof`, and is drawn once in a trial, however it's shared. One that has canceled doesn't affect `dof`.
 
 ## Other rules
 - Numbers are 64-bit floats, so a value has about 16 digits. A result that's too small for one fades to zero, and its simulation then agrees. One that overflows is refused.
 - A quantity minus itself keeps its sources and its steps, since users want to see what canceled. So its root is refused, its simulation fails wherever the quantity's own would, and a quantity of 10,000 steps can't be subtracted from itself.
 - A source that has canceled stays in the breakdown, with a contribution of 0. In a tie, the older source comes first.
+- An average is worked out from its readings' decimal digits, so 1000.000012 and 1000.000016 differ by exactly 0.000004.
+- An uncertainty that overflows or vanishes when it's divided by `k` gets `out_of_range`, as it does when its unit is converted.
+- A source of any distribution counts in a certificate's `dof`. That's rounded down before it's compared with a million, so 1,000,000.5 gives 1000000 and not `null`.
+- Only a unit that's written `1` is left off a statement, so `%` and `g/g` are shown.
 - `exp` and `ln` need a plain number, and `sqrt` a unit whose exponents are all even. The root of zero is refused unless it has no sources.
 - A unit with `*` after `/` is refused as ambiguous.
 - Handle numbers aren't consecutive, and aren't used again until the server restarts.
@@ -27,9 +34,12 @@
 - Nothing survives a restart, so reference weights have to be published again.
 - A published name outlives its publisher's connection, and has to be withdrawn before it's used again. Withdrawing it leaves open handles alone.
 - A simulation fails if any step of any trial has no finite value, even a step that would cancel later.
-- A simulation agrees when its mean and its standard deviation are each off by at most 5% of the estimated uncertainty. The verdict also allows for floating-point rounding, by one last bit of each step that has a source behind it. The allowance is enough for nine trials in ten, so a calculation whose rare trials round far worse may disagree even though its errors cancel. Its 95% interval is averaged over batches of 10,000 to 19,999 trials.
+- A simulation with no `coverage` agrees when its mean and its standard deviation are each off by at most 5% of the estimated uncertainty. The verdict also allows for floating-point rounding, by one last bit of each step that has a source behind it. The allowance is enough for nine trials in ten, so a calculation whose rare trials round far worse may disagree even though its errors cancel. Its 95% interval is averaged over batches of 10,000 to 19,999 trials.
+- A trial is `covered` if it misses the interval by no more than its batch's allowance for rounding, or by no more than one last bit of each of its own steps. So the rare, huge draws of a Student's t don't count against errors that cancel.
+- A simulation with `coverage` is refused at once if its certificate would be.
 - Running simulations share the processors equally, by their steps.
 - A simulation goes on after its handle is released. A shutdown ends it, with `shutting_down` in place of its reply. Closing the sending side cancels it, with no reply.
 - A silent connection is kept indefinitely. One that stalls for a minute inside a line is closed, even if the line is being discarded.
+- When there's no room for a newcomer, a bench that has trickled one line for over a minute may get `server_full` and be closed, even if it's established.
 - `line_too_long` is sent once the line is seen to be too long, without waiting for its newline. Simulations are answered while the rest arrives. A line's ending, LF or CRLF, doesn't count toward its size.
-- When memory is short, new handles, new names, estimates with over 256 sources and simulations, even running ones, get `server_full`, and the bench keeps what it holds. A call that needs more memory is refused sooner. A sum of mixed units may then get `server_full` in place of `incompatible_units`.
+- When memory is short, new handles, new names, estimates with over 256 sources and simulations, even running ones, get `server_full`, and the bench keeps what it holds. A call that needs more memory is refused sooner. A certificate has no breakdown, so it's given however many sources there are. A sum of mixed units may then get `server_full` in place of `incompatible_units`.
