@@ -156,12 +156,18 @@ fn new_source(handle: Handle, call: protocol.Measure) -> Quantity {
   unit = units.parse(call.unit)
   source = Source {
     value: unit.to_base(call.value),
-    uncertainty: unit.to_base(call.uncertainty),
+    uncertainty: unit.to_base(standard_uncertainty(call)),
     distribution: call.distribution,
     label: call.label,
+    dof: call.dof,
   }
 
   quantity.measure(handle, source, unit.dimension)
+}
+
+fn standard_uncertainty(call: protocol.Measure) -> F64 {
+  if call.uncertainty <= 0.0 { return call.uncertainty }  // It's exact, or it will be refused.
+  units.check_range(call.uncertainty / call.k)
 }
 
 fn run_binary(edit bench: Bench, operation: Binary, call: protocol.Operands) -> OneHandle {

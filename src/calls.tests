@@ -141,3 +141,42 @@ test "the root of an uncertain zero's square is refused, and not passed off as e
     expect call("a", "sqrt", "'handle':{combine("a", "multiply", offset, offset)}") == "undefined"
   })
 }
+
+test "k divides a measurement's uncertainty" {
+  with_server(() => {
+    weight = client.create("a", "measure", "'value':100,'uncertainty':0.00004,'unit':'g','k':2")
+    expect call("a", "estimate", "'handle':{weight},'unit':'g'")
+      == `{"value":100,"uncertainty":0.00002,"unit":"g","breakdown":[`
+        + `{"source":1,"label":"","contribution":0.00002,"share":1}]}`
+
+    exact = client.create("a", "measure", "'value':2,'uncertainty':0,'unit':'1','k':2,'dof':3")
+    expect describe("a", exact) == "2 ± 0 1 from []"
+  })
+}
+
+test "a measurement is refused if its dof, its k or its divided uncertainty is out of range" {
+  with_server(() => {
+    for (fields, code) in [
+      ("'uncertainty':1,'dof':0.5", "bad_request"),
+      ("'uncertainty':1,'dof':1e999", "bad_request"),
+      ("'uncertainty':1,'k':0", "bad_request"),
+      ("'uncertainty':-1,'k':-2", "bad_request"),
+      ("'uncertainty':1e300,'k':1e-300", "out_of_range"),
+      ("'uncertainty':1e-300,'k':1e300", "out_of_range"),
+      ("'uncertainty':-1e-300,'k':1e300", "negative_uncertainty"),
+    ] {
+      expect call("a", "measure", "'value':1,'unit':'g',{fields}") == code
+    }
+  })
+}
+
+test "a source keeps its degrees of freedom when it's derived from, released and shared" {
+  with_server(() => {
+    x = client.create("a", "measure", "'value':1,'uncertainty':2,'unit':'1','dof':25.6")
+    expect call("a", "publish", "'name':'twice','handle':{combine("a", "add", x, x)}") == `{}`
+    expect call("a", "release", "'handle':{x}") == `{}`
+    expect call("b", "estimate", "'handle':{client.create("b", "open", "'name':'twice'")}")
+      == `{"value":2,"uncertainty":4,"unit":"1","breakdown":[`
+        + `{"source":1,"label":"","contribution":4,"share":1,"dof":25.6}]}`
+  })
+}

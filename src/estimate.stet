@@ -2,12 +2,13 @@
 import json { Json }
 import ./handles { Handle }
 import ./quantity { Quantity }
+import ./steps { Dof }
 import ./units
 
 pub data Estimate is Json { value: F64, uncertainty: F64, unit: Text, breakdown: List<Entry> }
 
-// `share` is this source's fraction of the variance.
-pub data Entry { source: Handle, label: Text, contribution: F64, share: F64 }
+// `share` is this source's fraction of the variance. `dof` is left out if it's infinite.
+pub data Entry { source: Handle, label: Text, contribution: F64, share: F64, dof: Dof? }
 
 pub fn of(quantity: Quantity, requested_unit: Text?) -> Estimate {
   // **Breakdown.** Each source is listed once.
@@ -18,10 +19,12 @@ pub fn of(quantity: Quantity, requested_unit: Text?) -> Estimate {
     }
   }
 
-  // Each has the label that its source was measured with.
+  // Each has the label and the degrees of freedom that its source was measured with.
   claim if succeeds {
     every entry in result.breakdown {
-      quantity.recipe.get(entry.source) is some(:source(source)) and entry.label == source.label
+      quantity.recipe.get(entry.source) is some(:source(source))
+        and entry.label == source.label
+        and entry.dof == source.dof
     }
   }
 
@@ -41,11 +44,13 @@ pub fn of(quantity: Quantity, requested_unit: Text?) -> Estimate {
   uncertainty = quantity.uncertainty()
   breakdown = rank_sources(quantity).map(source => {
     contribution = quantity.contribution(source)
+    measured = quantity.source(source)
     Entry {
       source,
-      label: quantity.label_of(source),
+      label: measured.label,
       contribution: unit.from_base(contribution),
       share: if uncertainty == 0.0 { 0.0 } else { (contribution / uncertainty).powi(2) },
+      dof: measured.dof,
     }
   })
 

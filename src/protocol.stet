@@ -6,7 +6,7 @@ import ./dimension { Exponent }
 import ./handles { Handle }
 import ./refusal { Refusal }
 import ./simulation { Trials }
-import ./steps { Distribution, Label }
+import ./steps { Distribution, Dof, Label }
 
 // The client chooses this, and the reply repeats it.
 pub type RequestId = distinct Int
@@ -34,12 +34,16 @@ pub type Call =
 
 pub Call is Json { tag = :member("op") }
 
+pub type CoverageFactor = F64 where it > 0.0, "must be above 0"
+
 pub data Measure {
   value: F64,
   uncertainty: F64,
   unit: Text,
   distribution: Distribution = :normal,
   label: Label = "",
+  dof: Dof?,
+  k: CoverageFactor = 1.0,
 }
 
 pub data Operands { left: Handle, right: Handle }

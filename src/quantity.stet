@@ -173,13 +173,13 @@ pub spec fn Quantity.is_exact_zero(self) -> Bool {
   @value == 0.0 and every _, contribution in @contributions { contribution == 0.0 }
 }
 
-pub fn Quantity.label_of(self, id: Handle) -> Text {
+pub fn Quantity.source(self, id: Handle) -> read Source {
   proved require @contributions.has(id)
 
   claim never panics
 
   some(:source(source)) = @recipe.get(id) else panic("each contribution has a source in the recipe")
-  source.label
+  source
 }
 
 // **Zero.** A quantity minus itself is exactly zero, with zero uncertainty.

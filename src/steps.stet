@@ -5,6 +5,9 @@ import ./refusal { Refusal }
 
 pub type Label = Text where it.size <= 200
 
+// Degrees of freedom, which say how well an uncertainty is itself known.
+pub type Dof = F64 where it >= 1.0, "must be at least 1"
+
 pub type Distribution = normal | rectangular | triangular
 
 // Draws an error with a mean of 0 and a standard deviation of 1.
@@ -22,6 +25,7 @@ pub data Source {
   uncertainty: F64,
   distribution: Distribution = :normal,
   label: Label = "",
+  dof: Dof? = none,  // none if it's infinite
 }
 
 pub fn Source.draw(self, edit rng: Rng) -> F64 {

@@ -128,7 +128,7 @@ fn move_point(number: F64, decades: Int) -> F64 {
 }
 
 // Refuses a product of nonzero numbers that has overflowed or vanished.
-fn check_range(product: F64) -> F64 {
+pub fn check_range(product: F64) -> F64 {
   if product == 0.0 or not product.is_finite() { fail Refusal.out_of_range }
   product
 }
