@@ -37,6 +37,7 @@ Every request has an integer `id` and an `op`. Its reply has the same `id`, and 
 | `op` | Fields | Result |
 |-|-|-|
 | `measure` | `value`, `uncertainty`, `unit`, [`distribution`], [`label`], [`dof`], [`k`] | `handle` |
+| `average` | `readings` (two or more numbers), `unit`, [`label`] | `handle` |
 | `add`, `subtract`, `multiply`, `divide` | `left`, `right` | `handle` |
 | `power` | `handle`, `exponent` (a whole number) | `handle` |
 | `sqrt`, `exp`, `ln` | `handle` | `handle` |
@@ -49,8 +50,9 @@ Every request has an integer `id` and an `op`. Its reply has the same `id`, and 
 | `withdraw` | `name` | |
 
 - **Measuring.** Each `measure` is a new, independent source. `uncertainty` is a standard deviation in the same unit as the value, and 0 makes an exact constant. `distribution` is `normal` (the default), `rectangular` or `triangular`, and only sets the shape: for rectangular limits of ±a, give a/√3. `k`, above 0, divides `uncertainty`, so a reference's certificate can be copied in. `dof` is the source's degrees of freedom: any number from 1 up, and infinite by default.
+- **Averaging.** An `average` of n readings is one new normal source. Its value is their mean, its uncertainty is s/√n, where s is their sample standard deviation, and its `dof` is n − 1. Equal readings make an exact constant.
 - **Sharing.** A handle belongs to its connection, and goes with it. To use one reference weight on several benches, `publish` it once and `open` it on each.
-- **Estimating.** The uncertainty is to first order. A breakdown names each source by the handle that `measure` gave it, with its signed `contribution` and its `share` of the variance, and its `dof` if that's finite. Results are in SI base units unless you give a `unit`.
+- **Estimating.** The uncertainty is to first order. A breakdown names each source by the handle that `measure` or `average` gave it, with its signed `contribution` and its `share` of the variance, and its `dof` if that's finite. Results are in SI base units unless you give a `unit`.
 - **Simulating.** `trials` is a million by default. `low` and `high` enclose the middle 95%. `agrees` means that the mean and the uncertainty both match the estimate to within 5% of its uncertainty. The same calculation, `trials` and `seed` give the same report. Keep your sending side open until it arrives, since closing it cancels your simulations.
 - **Units** are written like `g/cm^3` or `kg*m/s^2`. `g m s A K mol cd L Hz N Pa bar J W V ohm` take the prefixes `p n u µ m c d h k M G`, and `1 % ppm t ct lb oz ozt min h` take none. Give temperatures in `K`.
 - **Errors.** A malformed request gets `bad_request`, and src/refusal.stet lists the other refusals. An error with no `id` member at all is the connection's last line.

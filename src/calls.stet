@@ -9,6 +9,7 @@ import ./memory
 import ./protocol { Done, OneHandle, Request, success }
 import ./quantity { Quantity }
 import ./quota { Quota }
+import ./readings
 import ./refusal { Refusal }
 import ./simulation { Plan }
 import ./steps { Binary, Source, Unary }
@@ -96,6 +97,7 @@ fn run(edit bench: Bench, request: Request) -> Text {
   id = request.id
   match request.call.value {
     :measure(call) => success(id, create(edit bench, 1, handle => new_source(handle, call)))
+    :average(call) => success(id, create(edit bench, 1, handle => new_average(handle, call)))
     :add(call) => success(id, run_binary(edit bench, :add, call))
     :subtract(call) => success(id, run_binary(edit bench, :subtract, call))
     :multiply(call) => success(id, run_binary(edit bench, :multiply, call))
@@ -168,6 +170,18 @@ fn new_source(handle: Handle, call: protocol.Measure) -> Quantity {
 fn standard_uncertainty(call: protocol.Measure) -> F64 {
   if call.uncertainty <= 0.0 { return call.uncertainty }  // It's exact, or it will be refused.
   units.check_range(call.uncertainty / call.k)
+}
+
+fn new_average(handle: Handle, call: protocol.Average) -> Quantity {
+  (value, uncertainty) = readings.average(call.readings)
+  dof = F64(call.readings.size - 1)
+  new_source(handle, protocol.Measure {
+    value,
+    uncertainty,
+    unit: call.unit,
+    label: call.label,
+    dof,
+  })
 }
 
 fn run_binary(edit bench: Bench, operation: Binary, call: protocol.Operands) -> OneHandle {
@@ -262,7 +276,7 @@ spec fn holds_all_handles(bench: Bench, request: Request) -> Bool {
     :estimate(call) => bench.held.has(call.handle)
     :simulate(call) => bench.held.has(call.handle)
     :publish(call) => bench.held.has(call.handle)
-    :measure(_) | :cancel(_) | :open(_) | :withdraw(_) => true
+    :measure(_) | :average(_) | :cancel(_) | :open(_) | :withdraw(_) => true
   }
 }
 

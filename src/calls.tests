@@ -180,3 +180,31 @@ test "a source keeps its degrees of freedom when it's derived from, released and
         + `{"source":1,"label":"","contribution":4,"share":1,"dof":25.6}]}`
   })
 }
+
+test "an average is one source, with a degree of freedom less than it has readings" {
+  with_server(() => {
+    mean = client.average_weighings("a")
+    expect call("a", "estimate", "'handle':{mean},'unit':'mg'")
+      == `{"value":0.25,"uncertainty":0.01414213562373095,"unit":"mg","breakdown":[`
+        + `{"source":1,"label":"","contribution":0.01414213562373095,"share":1,"dof":4}]}`
+
+    pair = client.create("a", "average", "'readings':[1,4],'unit':'kg','label':'pair'")
+    expect call("a", "estimate", "'handle':{pair}")
+      == `{"value":2.5,"uncertainty":1.5,"unit":"kg","breakdown":[`
+        + `{"source":2,"label":"pair","contribution":1.5,"share":1,"dof":1}]}`
+
+    constant = client.create("a", "average", "'readings':[0.1,0.1,0.1],'unit':'g'")
+    expect describe("a", constant) == "0.0001 ± 0 kg from []"
+  })
+}
+
+test "an average needs two finite readings, and a unit that they can be converted from" {
+  with_server(() => {
+    for list in ["[]", "[1]", "[1,1e999]", "[1,'NaN']", "[1,null]", "null"] {
+      expect call("a", "average", "'readings':{list},'unit':'g'") == "bad_request"
+    }
+
+    expect call("a", "average", "'readings':[1,2],'unit':'furlong'") == "unknown_unit"
+    expect call("a", "average", "'readings':[1e308,-1e308],'unit':'t'") == "out_of_range"
+  })
+}

@@ -37,6 +37,11 @@ pub fn measure(bench: Str, value: F64, uncertainty: F64, unit: Str) -> Int {
   create(bench, "measure", "'value':{value},'uncertainty':{uncertainty},'unit':'{unit}'")
 }
 
+// The average of five weighings, which is 0.25 mg with an uncertainty of 0.0141 mg.
+pub fn average_weighings(bench: Str) -> Int {
+  create(bench, "average", "'readings':[0.21,0.25,0.23,0.27,0.29],'unit':'mg'")
+}
+
 pub fn combine(bench: Str, op: Str, left: Int, right: Int) -> Int {
   create(bench, op, "'left':{left},'right':{right}")
 }

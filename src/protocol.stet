@@ -4,6 +4,7 @@ import json { Json }
 import ./catalog { Name }
 import ./dimension { Exponent }
 import ./handles { Handle }
+import ./readings { Readings }
 import ./refusal { Refusal }
 import ./simulation { Trials }
 import ./steps { Distribution, Dof, Label }
@@ -16,6 +17,7 @@ pub data Request is Json { id: RequestId, call: Flat<Call> }
 
 pub type Call =
   | measure(Measure)
+  | average(Average)
   | add(Operands)
   | subtract(Operands)
   | multiply(Operands)
@@ -46,6 +48,7 @@ pub data Measure {
   k: CoverageFactor = 1.0,
 }
 
+pub data Average { readings: Readings, unit: Text, label: Label = "" }
 pub data Operands { left: Handle, right: Handle }
 pub data Power { handle: Handle, exponent: Exponent }
 pub data Estimate { handle: Handle, unit: Text? }

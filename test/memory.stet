@@ -44,6 +44,7 @@ fn main() {
   check_refused(client.call("estimate", "'handle':{large}"), "server_full")
   check_refused(client.call("simulate", "'handle':{large}"), "server_full")
   check_refused(other.call("measure", reading), "server_full")
+  check_refused(other.call("average", "'readings':[1,2],'unit':'g'"), "server_full")
   check_refused(other.call("open", "'name':'early'"), "server_full")
 
   // A bench can still read a small result, and make room.
