@@ -1,0 +1,64 @@
+// The line on a certificate, such as "(100.000250 ± 0.000051) g". It rounds the digits that a
+// number prints as, so 1.005 is a half even though its float is a little less.
+
+pub fn of(value: F64, expanded: F64, unit: Str) -> Text {
+  require value.is_finite(), expanded.is_finite(), expanded >= 0.0
+
+  exact = Figure.of(value)
+  suffix: Text = if unit == "1" { "" } else { " {unit}" }
+  if expanded == 0.0 { return "({exact.written_to(exact.exponent)} ± 0){suffix}" }
+
+  uncertainty = Figure.of(expanded).round_up()
+  place = uncertainty.exponent
+  "({exact.round_to(place).written_to(place)} ± {uncertainty.written_to(place)}){suffix}"
+}
+
+// The number `digits` × 10^`exponent`. A float has at most 17 digits.
+type Figure { digits: Int, exponent: Int }
+
+fn Figure.of(number: F64) -> Figure {
+  (digits, exponent) = number.decimal_digits() else panic("the number is finite")
+  Figure { digits, exponent }
+}
+
+// Rounds up to two significant digits, ignoring an excess of under one part in a billion.
+fn Figure.round_up(self) -> Figure {
+  require @digits > 0
+
+  // `step` is one in the second digit, which there has to be.
+  padded = 10 * @digits
+  var step = 1, exponent = @exponent - 1
+  while padded / step >= 100 {
+    step *= 10
+    exponent += 1
+  }
+
+  (leading, excess) = (padded / step, padded % step)
+  is_negligible = excess < (leading * step).ceil_div(1_000_000_000)
+  digits = if is_negligible { leading } else { leading + 1 }
+  if digits == 100 {
+    Figure { digits: 10, exponent: exponent + 1 }
+  } else {
+    Figure { digits, exponent }
+  }
+}
+
+// Rounds to a multiple of 10^`place`, with halves away from zero.
+fn Figure.round_to(self, place: Int) -> Figure {
+  if @exponent >= place { return self }
+
+  var tenths = @digits.abs()
+  for _ in @exponent..place - 1 { tenths /= 10 }
+  Figure { digits: @digits.sign() * ((tenths + 5) / 10), exponent: place }
+}
+
+// Writes every digit down to 10^`place`, with no exponent.
+fn Figure.written_to(self, place: Int) -> Text {
+  require place <= @exponent
+
+  decimals = max(-place, 0)
+  zeros = if @digits == 0 { 0 } else { @exponent + decimals }
+  var text = "{@digits.abs()}{"0".repeat(zeros)}".pad_start(decimals + 1, '0')
+  if decimals > 0 { text.insert(text.size - decimals, ".") }
+  if @digits < 0 { "-{text}" } else { text }
+}
