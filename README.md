@@ -42,6 +42,7 @@ Every request has an integer `id` and an `op`. Its reply has the same `id`, and 
 | `power` | `handle`, `exponent` (a whole number) | `handle` |
 | `sqrt`, `exp`, `ln` | `handle` | `handle` |
 | `estimate` | `handle`, [`unit`] | `value`, `uncertainty`, `unit`, `breakdown` |
+| `certify` | `handle`, [`unit`], [`coverage`] | `value`, `uncertainty`, `unit`, `coverage`, `dof`, `k`, `expanded`, `statement` |
 | `simulate` | `handle`, [`unit`], [`trials`], [`seed`] | `agrees`, `mean`, `uncertainty`, `low`, `high`, `unit`, `trials`, `seed` |
 | `cancel` | `request` (a simulation's `id`) | |
 | `release` | `handle` | |
@@ -53,6 +54,11 @@ Every request has an integer `id` and an `op`. Its reply has the same `id`, and 
 - **Averaging.** An `average` of n readings is one new normal source. Its value is their mean, its uncertainty is s/√n, where s is their sample standard deviation, and its `dof` is n − 1. Equal readings make an exact constant.
 - **Sharing.** A handle belongs to its connection, and goes with it. To use one reference weight on several benches, `publish` it once and `open` it on each.
 - **Estimating.** The uncertainty is to first order. A breakdown names each source by the handle that `measure` or `average` gave it, with its signed `contribution` and its `share` of the variance, and its `dof` if that's finite. Results are in SI base units unless you give a `unit`.
+- **Certifying.** `value`, `uncertainty` and `unit` are the estimate's. `coverage` is 0.5 to 0.999, and 0.9545 by default.
+  - `dof` comes from the sources' by the Welch–Satterthwaite formula, and is rounded down. It's `null` if it's infinite or over a million.
+  - `k` is Student's two-sided factor for that coverage and `dof`, to the nearest 0.01, and `expanded` is `k` times the uncertainty.
+  - `statement` has `expanded` rounded up to two significant digits, and the value rounded to the same place, with halves away from zero. With no uncertainty, it has the whole value and `± 0`.
+  - Rounding `dof` down or `expanded` up ignores a miss of under one part in a billion.
 - **Simulating.** `trials` is a million by default. `low` and `high` enclose the middle 95%. `agrees` means that the mean and the uncertainty both match the estimate to within 5% of its uncertainty. The same calculation, `trials` and `seed` give the same report. Keep your sending side open until it arrives, since closing it cancels your simulations.
 - **Units** are written like `g/cm^3` or `kg*m/s^2`. `g m s A K mol cd L Hz N Pa bar J W V ohm` take the prefixes `p n u µ m c d h k M G`, and `1 % ppm t ct lb oz ozt min h` take none. Give temperatures in `K`.
 - **Errors.** A malformed request gets `bad_request`, and src/refusal.stet lists the other refusals. An error with no `id` member at all is the connection's last line.

@@ -1,10 +1,12 @@
 // Compares a bench with a plain model, in which a quantity is a whole multiple of each source.
+import ./certificate
 import ./dimension { dimensionless }
 import ./estimate
 import ./steps { Source }
 
 const source_values = [100, -7, 0, 12]
 const source_uncertainties = [3, 1, 4, 1]
+const source_dofs = [1, 4, 9, 30]
 
 // Each number picks one of the handles that are still held.
 type Action = add(u8, u8) | subtract(u8, u8) | release(u8)
@@ -34,12 +36,29 @@ fn check_estimate(bench: Bench, model: Modeled) {
   }
 }
 
+fn check_dof(bench: Bench, model: Modeled) {
+  var variance = 0.0, sum = 0.0
+  for at, multiple in model.multiples {
+    contribution = F64(multiple * source_uncertainties[at])
+    variance += contribution.powi(2)
+    sum += contribution.powi(4) / F64(source_dofs[at])
+  }
+
+  expected = if sum == 0.0 { none } else { (variance.powi(2) / sum * 1.000000001).floor().to_int() }
+  expect certificate.of(bench.get(model.handle), none, 0.95).dof == expected
+}
+
 test "after any sums, differences and releases, each source counts as often as it was used" (
   actions: Actions,
 ) {
   var bench = Bench.new(), models = List<Modeled>()
   for at in 0..4 {
-    source = Source { value: F64(source_values[at]), uncertainty: F64(source_uncertainties[at]) }
+    source = Source {
+      value: F64(source_values[at]),
+      uncertainty: F64(source_uncertainties[at]),
+      dof: F64(source_dofs[at]),
+    }
+
     bench.hold(Handle(at), Frozen.of(quantity.measure(Handle(at), source, dimensionless)))
     models.push(Modeled {
       handle: Handle(at),
@@ -72,5 +91,8 @@ test "after any sums, differences and releases, each source counts as often as i
     }
   }
 
-  for model in models { check_estimate(bench, model) }
+  for model in models {
+    check_estimate(bench, model)
+    check_dof(bench, model)
+  }
 }

@@ -2,6 +2,7 @@
 import shared_state
 import ./bench { Bench }
 import ./catalog { Published }
+import ./certificate
 import ./estimate
 import ./handles { Handle, Handles }
 import ./jobs { Jobs }
@@ -111,6 +112,7 @@ fn run(edit bench: Bench, request: Request) -> Text {
       check_memory_for_breakdown(held)
       success(id, estimate.of(held, call.unit))
     }
+    :certify(call) => success(id, certificate.of(bench.get(call.handle), call.unit, call.coverage))
     :simulate(call) => {
       seed = call.seed else Random.below(seed_count)
       plan = Plan.new(bench.get(call.handle), call.trials, seed, call.unit)
@@ -274,6 +276,7 @@ spec fn holds_all_handles(bench: Bench, request: Request) -> Bool {
     :sqrt(call) | :exp(call) | :ln(call) | :release(call) => bench.held.has(call.handle)
     :power(call) => bench.held.has(call.handle)
     :estimate(call) => bench.held.has(call.handle)
+    :certify(call) => bench.held.has(call.handle)
     :simulate(call) => bench.held.has(call.handle)
     :publish(call) => bench.held.has(call.handle)
     :measure(_) | :average(_) | :cancel(_) | :open(_) | :withdraw(_) => true

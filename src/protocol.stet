@@ -8,6 +8,7 @@ import ./readings { Readings }
 import ./refusal { Refusal }
 import ./simulation { Trials }
 import ./steps { Distribution, Dof, Label }
+import ./student { Coverage }
 
 // The client chooses this, and the reply repeats it.
 pub type RequestId = distinct Int
@@ -27,6 +28,7 @@ pub type Call =
   | exp(OneHandle)
   | ln(OneHandle)
   | estimate(Estimate)
+  | certify(Certify)
   | simulate(Simulate)
   | cancel(Cancel)
   | release(OneHandle)
@@ -52,6 +54,7 @@ pub data Average { readings: Readings, unit: Text, label: Label = "" }
 pub data Operands { left: Handle, right: Handle }
 pub data Power { handle: Handle, exponent: Exponent }
 pub data Estimate { handle: Handle, unit: Text? }
+pub data Certify { handle: Handle, unit: Text?, coverage: Coverage = 0.9545 }
 pub data Simulate { handle: Handle, unit: Text?, trials: Trials = 1_000_000, seed: Int? }
 pub data Cancel { request: RequestId }
 pub data Publish { name: Name, handle: Handle }
