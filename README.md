@@ -43,7 +43,7 @@ Every request has an integer `id` and an `op`. Its reply has the same `id`, and 
 | `sqrt`, `exp`, `ln` | `handle` | `handle` |
 | `estimate` | `handle`, [`unit`] | `value`, `uncertainty`, `unit`, `breakdown` |
 | `certify` | `handle`, [`unit`], [`coverage`] | `value`, `uncertainty`, `unit`, `coverage`, `dof`, `k`, `expanded`, `statement` |
-| `simulate` | `handle`, [`unit`], [`trials`], [`seed`] | `agrees`, `mean`, `uncertainty`, `low`, `high`, `unit`, `trials`, `seed` |
+| `simulate` | `handle`, [`unit`], [`trials`], [`seed`], [`coverage`] | `agrees`, `mean`, `uncertainty`, `low`, `high`, `unit`, `trials`, `seed`, and with a coverage, `coverage`, `expanded`, `covered` |
 | `cancel` | `request` (a simulation's `id`) | |
 | `release` | `handle` | |
 | `publish` | `name`, `handle` | |
@@ -60,6 +60,7 @@ Every request has an integer `id` and an `op`. Its reply has the same `id`, and 
   - `statement` has `expanded` rounded up to two significant digits, and the value rounded to the same place, with halves away from zero. With no uncertainty, it has the whole value and `± 0`.
   - Rounding `dof` down or `expanded` up ignores a miss of under one part in a billion.
 - **Simulating.** `trials` is a million by default. `low` and `high` enclose the middle 95%. `agrees` means that the mean and the uncertainty both match the estimate to within 5% of its uncertainty. The same calculation, `trials` and `seed` give the same report. Keep your sending side open until it arrives, since closing it cancels your simulations.
+- **Checking a certificate.** With a `coverage`, `simulate` checks that certificate, and draws each normal source that has a finite `dof` from Student's t. `expanded` is the certificate's, and `covered` is the fraction of trials within value ± `expanded`. `agrees` then means that 1 − `covered` is at most 1.2 × (1 − `coverage`). Without a `coverage`, degrees of freedom are ignored.
 - **Units** are written like `g/cm^3` or `kg*m/s^2`. `g m s A K mol cd L Hz N Pa bar J W V ohm` take the prefixes `p n u µ m c d h k M G`, and `1 % ppm t ct lb oz ozt min h` take none. Give temperatures in `K`.
 - **Errors.** A malformed request gets `bad_request`, and src/refusal.stet lists the other refusals. An error with no `id` member at all is the connection's last line.
 - **Unreadable lines.** A connection is *established* by its first well-formed request, which is one that doesn't get `bad_request`, even if it's refused for another reason. From then on, a line that isn't JSON in UTF-8, or has no usable `id`, gets `bad_request`, and one that's over the size limit gets `line_too_long`. That reply has `"id":null` and comes in the line's place. None of the line is carried out, and the bench keeps its handles and simulations. Until it's established, such a line closes the connection.

@@ -115,7 +115,7 @@ fn run(edit bench: Bench, request: Request) -> Text {
     :certify(call) => success(id, certificate.of(bench.get(call.handle), call.unit, call.coverage))
     :simulate(call) => {
       seed = call.seed else Random.below(seed_count)
-      plan = Plan.new(bench.get(call.handle), call.trials, seed, call.unit)
+      plan = Plan.new(bench.get(call.handle), call.trials, seed, call.unit, call.coverage)
       if Jobs.submit(id, plan) is some(reason) { fail reason }
       ""
     }

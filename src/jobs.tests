@@ -3,6 +3,7 @@
 import json
 import tasks
 import server/scenarios
+import ./certificate { Certificate }
 import ./client { call, combine, create, measure, outcome, request, send, with_server }
 import ./dimension { dimensionless }
 import ./estimate { Estimate }
@@ -158,4 +159,57 @@ fn run_and_cancel(changed: tasks.Notify) -> Report {
 test "a canceled job stops before it has run all its trials" {
   changed = tasks.Notify.new()
   with Jobs = Board.new(changed) { expect run_and_cancel(changed) fails :canceled }
+}
+
+fn report_on(handle: Int, fields: Str) -> Report {
+  reply = call("a", "simulate", "'handle':{handle},'seed':1,{fields}")
+  json.try_decode<Report>(reply) else panic("{reply}")
+}
+
+test "an average's certificate is checked by Student's t, and its estimate by the normal" {
+  with_server(() => {
+    mean = client.average_weighings("a")
+    checked = report_on(mean, "'unit':'mg','coverage':0.9545")
+    certified = json.try_decode<Certificate>(call("a", "certify", "'handle':{mean},'unit':'mg'"))
+    expect checked.agrees and checked.coverage == 0.9545 and checked.expanded == certified?.expanded
+    expect checked.expanded is some(expanded) and expanded.is_near(0.0405879, 5e-8)
+    expect checked.covered is some(covered) and covered.is_near(0.9545, 0.002)
+    expect checked.low.is_near(0.2107, 0.002) and checked.high.is_near(0.2893, 0.002)
+
+    plain = report_on(mean, "'unit':'mg'")
+    expect plain.agrees and plain.covered is none
+    expect plain.low.is_near(0.2223, 0.002) and plain.high.is_near(0.2777, 0.002)
+
+    nothing = report_on(combine("a", "subtract", mean, mean), "'coverage':0.9545")
+    expect nothing.agrees and nothing.covered == 1.0
+  })
+}
+
+test "a skewed quantity's certificate covers too little" {
+  with_server(() => {
+    skewed = create("a", "exp", "'handle':{measure("a", 0.0, 0.5, "1")}")
+    report = report_on(skewed, "'coverage':0.9545")
+    expect report.expanded == 1.0 and not report.agrees
+    expect report.covered is some(covered) and covered.is_near(0.917, 0.002)
+  })
+}
+
+test "a certificate that would be refused isn't simulated" {
+  with_server(() => {
+    vague = measure("a", 0.0, 1e308, "1")
+    expect call("a", "simulate", "'handle':{vague},'coverage':1") == "bad_request"
+    expect call("a", "simulate", "'handle':{vague},'coverage':0.95") == "out_of_range"
+  })
+}
+
+// This is README.md's first session, whose reply was recorded before there were certificates.
+test "a seeded simulation with no coverage keeps its answer" {
+  with_server(() => {
+    reference = measure("a", 100.0, 0.00004, "g")
+    weight = combine("a", "add", reference, measure("a", 0.25, 0.03, "mg"))
+    excess = combine("a", "subtract", weight, reference)
+    expect call("a", "simulate", "'handle':{excess},'unit':'mg','seed':1")
+      == `{"agrees":true,"mean":0.2500257874156704,"uncertainty":0.02998215379754828,`
+        + `"low":0.19112833352560518,"high":0.30866833088068896,"unit":"mg","trials":1000000,"seed":1}`
+  })
 }

@@ -55,7 +55,15 @@ pub data Operands { left: Handle, right: Handle }
 pub data Power { handle: Handle, exponent: Exponent }
 pub data Estimate { handle: Handle, unit: Text? }
 pub data Certify { handle: Handle, unit: Text?, coverage: Coverage = 0.9545 }
-pub data Simulate { handle: Handle, unit: Text?, trials: Trials = 1_000_000, seed: Int? }
+
+pub data Simulate {
+  handle: Handle,
+  unit: Text?,
+  trials: Trials = 1_000_000,
+  seed: Int?,
+  coverage: Coverage?,
+}
+
 pub data Cancel { request: RequestId }
 pub data Publish { name: Name, handle: Handle }
 pub data OneName { name: Name }

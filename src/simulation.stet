@@ -1,11 +1,13 @@
-// The slow answer: a check of the estimate by random sampling. Trials run in batches, and only a
-// summary of each is kept, so memory doesn't grow with their number.
+// The slow answer: a check of the estimate, or of a certificate, by random sampling. Trials run in
+// batches, and only a summary of each is kept, so memory doesn't grow with their number.
 import json { Json }
 import math
 import random
 import sorted
+import ./certificate
 import ./numbers
 import ./quantity { Quantity }
+import ./student { Coverage }
 import ./trial { Trial }
 import ./units { Unit }
 
@@ -27,7 +29,8 @@ const rounding_coverage = 0.9
 
 pub type Trials = Int where batch_size <= it <= 1_000_000_000
 
-// `low` and `high` enclose the middle 95% of the results.
+// `low` and `high` enclose the middle 95% of the results. The last three fields are only there if a
+// certificate was checked.
 pub data Report is Json {
   agrees: Bool,
   mean: F64,
@@ -37,18 +40,42 @@ pub data Report is Json {
   unit: Text,
   trials: Int,
   seed: Int,
+  coverage: F64? = none,
+  expanded: F64? = none,
+  covered: F64? = none,
 }
 
-pub type Plan { quantity: Frozen<Quantity>, trials: Trials, seed: Int, symbol: Text, unit: Unit }
+// What a certificate promises. `expanded` is in the report's unit, and `half_width` in base units.
+type Interval { coverage: Coverage, expanded: F64, half_width: F64 }
+
+fn Interval.new(quantity: Quantity, requested_unit: Text?, coverage: Coverage) -> Interval {
+  certified = certificate.of(quantity, requested_unit, coverage)
+  Interval {
+    coverage,
+    expanded: certified.expanded,
+    half_width: certified.k * quantity.uncertainty(),
+  }
+}
+
+pub type Plan {
+  quantity: Frozen<Quantity>,
+  trials: Trials,
+  seed: Int,
+  symbol: Text,
+  unit: Unit,
+  interval: Interval?,
+}
 
 pub fn Plan.new(
   take quantity: Frozen<Quantity>,
   trials: Trials,
   seed: Int,
   requested_unit: Text?,
+  coverage: Coverage? = none,
 ) -> Plan {
   (symbol, unit) = units.for_report(quantity.dimension, requested_unit)
-  Plan { quantity, trials, seed, symbol, unit }
+  interval = coverage.map(asked => Interval.new(quantity, requested_unit, asked))
+  Plan { quantity, trials, seed, symbol, unit, interval }
 }
 
 // What a simulation keeps from one turn to the next.
@@ -66,7 +93,7 @@ pub fn Plan.take_turn(self, before: Progress) -> Progress {
   while trials_left > 0 and not @is_complete(progress) {
     var batch = progress.unfinished.take() else @next_batch(progress.tally)
     count = min(trials_left, batch.trials_left())
-    batch.run(edit trial, count, quantity.value)
+    batch.run(edit trial, count, quantity.value, @interval)
     trials_left -= count
     if batch.trials_left() == 0 {
       progress.tally.merge(batch.tally())
@@ -89,7 +116,11 @@ pub fn Plan.report(self, progress: Progress) -> Report {
   tally = progress.tally
   quantity: Quantity = @quantity
   Report {
-    agrees: tally.agrees_with(quantity.uncertainty()),
+    agrees: if @interval is some(interval) {
+      tally.meets(interval.coverage)
+    } else {
+      tally.agrees_with(quantity.uncertainty())
+    },
     mean: @unit.from_base(quantity.value + tally.mean),
     uncertainty: @unit.from_base(tally.standard_deviation()),
     low: @unit.from_base(quantity.value + tally.low),
@@ -97,6 +128,9 @@ pub fn Plan.report(self, progress: Progress) -> Report {
     unit: @symbol,
     trials: tally.trials,
     seed: @seed,
+    coverage: @interval?.coverage,
+    expanded: @interval?.expanded,
+    covered: @interval.map(_ => F64(tally.trials - tally.missed) / F64(tally.trials)),
   }
 }
 
@@ -110,19 +144,31 @@ type Tally {
   low: F64 = 0.0,
   high: F64 = 0.0,
   rounding: F64 = 0.0,
+  missed: Int = 0,  // how many fell outside the certificate's interval
 }
 
-// `offsets` has how far each trial so far fell from the estimated value.
-type Batch { size: Int, rng: random.Rng, offsets: List<F64> = [], roundings: List<F64> = [] }
+// `offsets` has how far each trial so far fell from the estimated value. `misses` has how far
+// beyond the certificate's interval each one fell, if that's more than its own rounding explains.
+type Batch {
+  size: Int,
+  rng: random.Rng,
+  offsets: List<F64> = [],
+  roundings: List<F64> = [],
+  misses: List<F64> = [],
+}
 
 fn Batch.trials_left(self) -> Int { @size - @offsets.size }
 
-fn Batch.run(edit self, edit trial: Trial, count: Int, estimated: F64) {
+fn Batch.run(edit self, edit trial: Trial, count: Int, estimated: F64, interval: Interval?) {
   for _ in 0..count {
-    @offsets.push(trial.run(edit @rng) - estimated)
+    offset = trial.run(edit @rng, uses_dof: interval is not none) - estimated
+    @offsets.push(offset)
     if @offsets.size <= rounding_samples and trial.rounding() is some(found) {
       @roundings.push(found)
     }
+
+    miss = offset.abs() - (interval?.half_width else continue)
+    if miss > 0.0 and miss > (trial.rounding() else 0.0) { @misses.push(miss) }
   }
 }
 
@@ -132,7 +178,10 @@ fn Batch.tally(self) -> Tally {
   some([low, high]) = sorted.quantiles(@offsets, [unbiased(0.025, @size), unbiased(0.975, @size)])
     else panic("the difference of two finite numbers isn't NaN")
   rounding = sorted.quantiles(@roundings, [rounding_coverage])?.first() else 0.0
-  Tally { batches: 1, trials: @size, mean, spread, low, high, rounding }
+
+  // The estimate was rounded too, perhaps by more than a trial whose draws were small.
+  missed = @misses.count(miss => miss > rounding)
+  Tally { batches: 1, trials: @size, mean, spread, low, high, rounding, missed }
 }
 
 // On average, the kth of n sorted draws has k / (n + 1) of the distribution below it. `quantiles`
@@ -148,6 +197,7 @@ fn Tally.merge(edit self, batch: Tally) {
   @low += (batch.low - @low) * weight
   @high += (batch.high - @high) * weight
   @rounding = max(@rounding, batch.rounding)
+  @missed += batch.missed
   @batches += batch.batches
   @trials += batch.trials
 }
@@ -158,4 +208,12 @@ fn Tally.standard_deviation(self) -> F64 { @spread / F64(@trials - 1).sqrt() }
 fn Tally.agrees_with(self, uncertainty: F64) -> Bool {
   allowed = tolerance * uncertainty + @rounding
   @mean.abs() <= allowed and @standard_deviation().is_near(uncertainty, allowed)
+}
+
+// Whether the fraction that missed is at most 1.2 × (1 − coverage). It's often exactly that, so
+// this compares whole numbers.
+fn Tally.meets(self, coverage: Coverage) -> Bool {
+  (digits, exponent) = coverage.decimal_digits() else panic("a coverage is finite")
+  one = 10.pow(-exponent)
+  10 * i128(@missed) * one <= 12 * i128(@trials) * (one - digits)
 }

@@ -1,12 +1,17 @@
 // The expected numbers here come from the distributions' formulas.
 import ./dimension { dimensionless }
 import ./handles { Handles }
-import ./steps { Binary, Distribution, Source, Unary }
+import ./steps { Binary, Distribution, Dof, Source, Unary }
 
 with Handles = handles.Counter.new()
 
-fn measure(value: F64, uncertainty: F64, distribution: Distribution = :normal) -> Quantity {
-  quantity.measure(Handles.next(), Source { value, uncertainty, distribution }, dimensionless)
+fn measure(
+  value: F64,
+  uncertainty: F64,
+  distribution: Distribution = :normal,
+  dof: Dof? = none,
+) -> Quantity {
+  quantity.measure(Handles.next(), Source { value, uncertainty, distribution, dof }, dimensionless)
 }
 
 fn combine(operation: Binary, left: Quantity, right: Quantity) -> Quantity {
@@ -17,8 +22,13 @@ fn apply(function: Unary, operand: Quantity) -> Quantity {
   quantity.apply(Handles.next(), function, operand)
 }
 
-fn sample(subject: Quantity, trials: Trials = 100_000, seed: Int = 1) -> Report {
-  plan = Plan.new(Frozen.of(subject), trials, seed, none)
+fn sample(
+  subject: Quantity,
+  trials: Trials = 100_000,
+  seed: Int = 1,
+  coverage: Coverage? = none,
+) -> Report {
+  plan = Plan.new(Frozen.of(subject), trials, seed, none, coverage)
   var progress = Progress.new()
   while not plan.is_complete(progress) { progress = plan.take_turn(progress) }
   plan.report(progress)
@@ -197,4 +207,56 @@ test "a verdict follows from the reported figures, however large the readings" {
   estimated = subject.uncertainty()
   gap = max((report.mean - subject.value).abs(), (report.uncertainty - estimated).abs())
   expect if report.agrees { gap <= 0.06 * estimated } else { gap > 0.05 * estimated }
+}
+
+test "degrees of freedom only change the draws of a normal source, and only with a coverage" {
+  distribution = each(Distribution.all)
+  (plain, with_dof) = (measure(5.0, 1.0, distribution), measure(5.0, 1.0, distribution, 2.0))
+  usual = sample(plain, 10_000)
+  expect sample(with_dof, 10_000) == usual
+  expect sample(plain, 10_000, coverage: 0.9).high == usual.high
+  expect (sample(with_dof, 10_000, coverage: 0.9).high == usual.high)
+    == (distribution is not :normal)
+}
+
+// With 1.5 degrees of freedom, 95% of variates are within 6.02. With 1 it's 12.71, and with 2,
+// 4.30.
+test "a source's degrees of freedom aren't rounded for its draws" {
+  report = sample(measure(0.0, 1.0, dof: 1.5), coverage: 0.95)
+  expect report.high.is_near(6.02, 0.3) and report.expanded == 12.71 and report.agrees
+}
+
+test "a shared source with degrees of freedom is drawn once in a trial" {
+  x = measure(0.0, 1.0, dof: 4.0)
+  (once, twice) = (sample(x, coverage: 0.95), sample(combine(:add, x, x), coverage: 0.95))
+  expect twice.covered == once.covered and twice.high == 2.0 * once.high
+}
+
+test "every trial is covered when every error cancels, however heavy the tails" {
+  (size, dof) = (each(0.0, 0.1, 1e6), each(1.0, 1000.0))
+  (x, y) = (measure(size, 0.1, dof: dof), measure(2.0 * size, 0.1, dof: dof))
+  canceled = combine(:subtract, combine(:subtract, combine(:add, x, y), x), y)
+  report = sample(canceled, 20_000, coverage: 0.999)
+  expect report.uncertainty > 0.0 and report.expanded == 0.0
+  expect report.covered == 1.0 and report.agrees
+}
+
+test "a square at zero is never covered, however small" {
+  report = sample(apply(:power(2), measure(0.0, each(1.0, 1e-100))), 20_000, coverage: 0.5)
+  expect report.covered == 0.0 and not report.agrees
+}
+
+test "a certificate may miss exactly 1.2 times as often as it says, and no more" {
+  for thousandths in 500..=999 {
+    (coverage, allowed) = (F64(thousandths) / 1000.0, 12 * (1000 - thousandths))
+    expect Tally { trials: 10_000, missed: allowed }.meets(coverage)
+    expect not Tally { trials: 10_000, missed: allowed + 1 }.meets(coverage)
+  }
+
+  expect not Tally { trials: 1_000_000_000, missed: 600_000_000 }.meets(0.5000000000000001)
+}
+
+test "a certificate's check doesn't depend on where its turns ended" {
+  expect sample(with_steps(101), 29_999, coverage: 0.9)
+    == sample(with_steps(1), 29_999, coverage: 0.9)
 }

@@ -2,6 +2,7 @@
 import random { Rng }
 import ./dimension { Dimension, Exponent, dimensionless }
 import ./refusal { Refusal }
+import ./student
 
 pub type Label = Text where it.size <= 200
 
@@ -28,7 +29,11 @@ pub data Source {
   dof: Dof? = none,  // none if it's infinite
 }
 
-pub fn Source.draw(self, edit rng: Rng) -> F64 {
+pub fn Source.draw(self, edit rng: Rng, uses_dof: Bool) -> F64 {
+  if uses_dof and @distribution is :normal and @dof is some(dof) {
+    return @value + @uncertainty * student.draw(edit rng, dof)
+  }
+
   @value + @uncertainty * @distribution.draw(edit rng)
 }
 

@@ -1,9 +1,16 @@
 // Student's t distribution, which a value's error follows when its uncertainty comes from only a
 // few readings.
 import math { pi }
+import random { Rng }
 
 // The probability that an interval holds the true value.
 pub type Coverage = F64 where 0.5 <= it <= 0.999, "must be 0.5 to 0.999"
+
+// Draws a variate by Bailey's method, which is Box and Muller's with a heavier-tailed radius.
+pub fn draw(edit rng: Rng, dof: F64) -> F64 {
+  exponential = -2.0 * (1.0 - rng.float()).ln()
+  (dof * (exponential / dof).expm1()).sqrt() * (pi * rng.float()).cos()
+}
 
 // The two-sided factor, to the nearest 0.01. With no `dof`, it's the normal distribution's.
 pub fn factor(coverage: Coverage, dof: Int?) -> F64 {

@@ -44,3 +44,16 @@ test "a factor is the nearest hundredth, by another formula" {
     expect covered_by(k, dof).is_near(slow_covered_by(k, dof), 1e-10)
   }
 }
+
+test "draws are symmetric, and fall within each distance as often as they should" {
+  (dof, whole) =
+    each((1.0, 1), (2.0, 2), (4.0, 4), (30.0, 30), (1e18, 1_000_000), (1.7e308, 1_000_000))
+  var rng = random.new(1)
+  draws = List.filled_by(100_000, _ => draw(edit rng, dof))
+  for k in [0.1, 0.5, 1.0, 2.0, 3.0, 5.0] {
+    tail = (1.0 - covered_by(k, whole)) / 2.0
+    margin = 4.0 * (tail / 1e5).sqrt()
+    expect (F64(draws.count(t => t > k)) / 1e5).is_near(tail, margin)
+    expect (F64(draws.count(t => t < -k)) / 1e5).is_near(tail, margin)
+  }
+}

@@ -64,7 +64,7 @@ fn position_of(recipe: Recipe, id: Handle) -> Int {
 
 // Fails if a step has no value, such as the root of a negative draw. Skipping that trial would
 // quietly narrow the distribution that's being checked.
-pub fn Trial.run(edit self, edit rng: Rng) -> F64 {
+pub fn Trial.run(edit self, edit rng: Rng, uses_dof: Bool = false) -> F64 {
   // **Shared draws.** A step has one value in a trial, and every step that uses it gets that value.
   claim if succeeds {
     every at, step in @steps { is_worked_out(step, @values, at) }
@@ -76,7 +76,7 @@ pub fn Trial.run(edit self, edit rng: Rng) -> F64 {
   for at, step in @steps {
     value = match step {
       :constant(constant) => constant
-      :source(source) => source.draw(edit rng)
+      :source(source) => source.draw(edit rng, uses_dof)
       :unary(function, operand) => function.value(@values[operand])
       :binary(operation, left, right) => operation.value(@values[left], @values[right])
     }
