@@ -159,17 +159,28 @@ type Batch {
 
 fn Batch.trials_left(self) -> Int { @size - @offsets.size }
 
+// There are two loops, each with its trial inlined, so that a simulation with no certificate
+// doesn't pay for checking one.
 fn Batch.run(edit self, edit trial: Trial, count: Int, estimated: F64, interval: Interval?) {
-  for _ in 0..count {
-    offset = trial.run(edit @rng, uses_dof: interval is not none) - estimated
-    @offsets.push(offset)
-    if @offsets.size <= rounding_samples and trial.rounding() is some(found) {
-      @roundings.push(found)
+  if interval is some(promised) {
+    for _ in 0..count {
+      miss = @add_trial(edit trial, estimated, uses_dof: true).abs() - promised.half_width
+      if miss > 0.0 and miss > (trial.rounding() else 0.0) { @misses.push(miss) }
     }
-
-    miss = offset.abs() - (interval?.half_width else continue)
-    if miss > 0.0 and miss > (trial.rounding() else 0.0) { @misses.push(miss) }
+  } else {
+    for _ in 0..count { _ = @add_trial(edit trial, estimated, uses_dof: false) }
   }
+}
+
+// Returns the trial's offset.
+inline fn Batch.add_trial(edit self, edit trial: Trial, estimated: F64, uses_dof: Bool) -> F64 {
+  offset = trial.run(edit @rng, uses_dof) - estimated
+  @offsets.push(offset)
+  if @offsets.size <= rounding_samples and trial.rounding() is some(found) {
+    @roundings.push(found)
+  }
+
+  offset
 }
 
 fn Batch.tally(self) -> Tally {

@@ -12,7 +12,7 @@ pub type Dof = F64 where it >= 1.0, "must be at least 1"
 pub type Distribution = normal | rectangular | triangular
 
 // Draws an error with a mean of 0 and a standard deviation of 1.
-fn Distribution.draw(self, edit rng: Rng) -> F64 {
+inline fn Distribution.draw(self, edit rng: Rng) -> F64 {
   match self {
     :normal => rng.normal()
     :rectangular => 12.0.sqrt() * (rng.float() - 0.5)
@@ -29,7 +29,7 @@ pub data Source {
   dof: Dof? = none,  // none if it's infinite
 }
 
-pub fn Source.draw(self, edit rng: Rng, uses_dof: Bool) -> F64 {
+pub inline fn Source.draw(self, edit rng: Rng, uses_dof: Bool) -> F64 {
   if uses_dof and @distribution is :normal and @dof is some(dof) {
     return @value + @uncertainty * student.draw(edit rng, dof)
   }

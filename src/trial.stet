@@ -64,7 +64,7 @@ fn position_of(recipe: Recipe, id: Handle) -> Int {
 
 // Fails if a step has no value, such as the root of a negative draw. Skipping that trial would
 // quietly narrow the distribution that's being checked.
-pub fn Trial.run(edit self, edit rng: Rng, uses_dof: Bool = false) -> F64 {
+pub inline fn Trial.run(edit self, edit rng: Rng, uses_dof: Bool = false) -> F64 {
   // **Shared draws.** A step has one value in a trial, and every step that uses it gets that value.
   claim if succeeds {
     every at, step in @steps { is_worked_out(step, @values, at) }
