@@ -50,6 +50,8 @@ pub fn Client.send(edit self, id: Int, op: Str, fields: Str) {
 
 pub fn Client.send_text(edit self, text: Str) { @lines.send(text) }
 
+pub fn Client.flush(edit self) { @lines.flush() }
+
 pub fn Client.check_next_line(edit self, expected: Str) {
   line = @lines.read_line(16 << 20).utf8_lossy()
   if line != expected { panic("expected {expected}: {line}") }
@@ -60,9 +62,11 @@ pub fn Client.check_closed(edit self) {
   panic("the server sent more after its last line")
 }
 
+pub fn Client.receive_any(edit self) -> json.Doc { json.parse(@lines.read_line(16 << 20)) }
+
 // A connection's last line has no id.
 pub fn Client.receive(edit self, id: Int?) -> json.Doc {
-  reply = json.parse(@lines.read_line(16 << 20))
+  reply = @receive_any()
   if reply.at("id").as_int() != id { panic("a reply has the wrong id: {reply.root().json()}") }
   reply
 }

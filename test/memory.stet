@@ -49,6 +49,7 @@ fn main() {
 
   // A bench can still read a small result, and make room.
   check_estimate(edit other, small, small_breakdown)
+  _ = client.call("certify", "'handle':{large}").at("result").at("statement").text()
   check_done(edit client, "withdraw", "'name':'early'")
   for handle in filling { check_done(edit client, "release", "'handle':{handle}") }
 

@@ -26,6 +26,27 @@ fn check_simulation(edit client: Client, handle: Int) {
   if not reply.at("result").at("agrees").bool() { panic("a sum's simulation disagrees") }
 }
 
+fn check_statement(edit client: Client, handle: Int, expected: Str) {
+  reply = client.call("certify", "'handle':{handle}")
+  if reply.at("result").at("statement").as_text() != expected {
+    panic("expected {expected}: {reply.root().json()}")
+  }
+}
+
+// These have about as many readings as fit on a line, and as many sources as fit in a quantity.
+fn check_largest_certificates(port: net.Port) {
+  var client = Client.new(port)
+  mean = client.create("average", "'readings':[{"1,3,".repeat(1010)}2],'unit':'kg'")
+  check_statement(edit client, mean, "(2.000 ± 0.045) kg")
+
+  total = harness.sum_of_readings(edit client, 5000, "{reading},'dof':200")
+  check_statement(edit client, total, "(5000 ± 71) kg")
+  reply = client.call("simulate", "'handle':{total},'trials':10000,'seed':1,'coverage':0.9")
+  if not reply.at("result").at("covered").float().is_near(0.9, 0.01) {
+    panic("a sum's certificate has the wrong coverage: {reply.root().json()}")
+  }
+}
+
 fn check_handle_quota(port: net.Port) {
   var client = Client.new(port)
   for _ in 0..1000 {
@@ -78,6 +99,7 @@ fn main() {
   var busy = Client.new(port), other = Client.new(port)
   largest = build_largest(edit busy)
   _ = busy.call("publish", "'name':'largest','handle':{largest}")
+  check_largest_certificates(port)
   check_handle_quota(port)
   check_step_quota(port)
   check_crowd(port)
@@ -86,6 +108,7 @@ fn main() {
   // Neither this bench's quick calls nor another's simulation have to wait for these to end.
   start_endless_simulations(edit busy, largest)
   check_estimate(edit busy, largest)
+  check_statement(edit busy, largest, "(10000 ± 150) kg")
   check_simulation(edit other, other.create("measure", reading))
   harness.cancel_endless_simulations(edit busy)
   check_simulation(edit busy, largest)

@@ -6,7 +6,7 @@ import tasks
 import ./harness { Client, reading, sum_of_readings }
 
 // Every byte of this label is escaped in a reply, which makes a breakdown as large as it can be.
-const costly_reading: Text = "'value':1,'uncertainty':1,'unit':'1','label':'{`\u0001`.repeat(200)}'"
+const costly_reading: Text = "'value':1,'uncertainty':1,'unit':'1','dof':1.2345678901234567e300,'label':'{`\u0001`.repeat(200)}'"
 
 // Whether the call was carried out. The only refusals allowed are those for lack of room.
 fn had_room(reply: json.Doc) -> Bool {
@@ -68,6 +68,7 @@ fn check_full_server(op: Str, fields: Str) {
   for round in 0..20 {
     for (call, arguments) in [
       ("measure", reading),
+      ("average", "'readings':[{"1e308,".repeat(600)}5e-324],'unit':'1'"),
       ("add", "'left':{large},'right':{large}"),
       ("power", "'handle':{large},'exponent':1"),
       ("estimate", "'handle':{large}"),
@@ -79,6 +80,10 @@ fn check_full_server(op: Str, fields: Str) {
 
     if not had_room(bench.call("estimate", "'handle':{small}")) {
       panic("a small estimate was refused")
+    }
+
+    if not had_room(bench.call("certify", "'handle':{large}")) {
+      panic("a certificate was refused")
     }
   }
 
@@ -112,9 +117,34 @@ fn check_large_replies() {
   harness.stop_server(server)
 }
 
+// These simulations have the largest batches, and keep a record of each trial, since all miss.
+fn check_large_simulations() {
+  (server, port) = start_small_server()
+  var first = Client.new(port), benches = List<Client>()
+  noise = sum_of_readings(edit first, 250, "'value':0,'uncertainty':1,'unit':'1'")
+  publish(edit first, "square", first.create("power", "'handle':{noise},'exponent':2"))
+  for _ in 0..20 {
+    var bench = Client.new(port)
+    square = bench.create("open", "'name':'square'")
+    for id in 1..=8 {
+      bench.send(id, "simulate", "'handle':{square},'trials':19999,'coverage':0.5")
+    }
+
+    bench.flush()
+    benches.push(bench)
+  }
+
+  for edit bench in benches {
+    for _ in 1..=8 { _ = had_room(bench.receive_any()) }
+  }
+
+  harness.stop_server(server)
+}
+
 fn main() {
   check_full_server("open", "'name':'large'")
   check_full_server("open", "'name':'weight'")
   check_full_server("measure", reading)
   check_large_replies()
+  check_large_simulations()
 }
