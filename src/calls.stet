@@ -95,6 +95,14 @@ fn run(edit bench: Bench, request: Request) -> Text {
     result == success(request.id, estimate.of((old bench).get(call.handle), call.unit))
   }
 
+  // So is a certificate, and asking for one changes nothing.
+  claim if succeeds and request.call.value is :certify(call) {
+    result
+      == success(request.id, certificate.of((old bench).get(call.handle), call.unit, call.coverage))
+  }
+
+  claim if request.call.value is :certify(_) { identical(bench, old bench) }
+
   id = request.id
   match request.call.value {
     :measure(call) => success(id, create(edit bench, 1, handle => new_source(handle, call)))

@@ -16,6 +16,9 @@ pub fn of(value: F64, expanded: F64, unit: Str) -> Text {
 // The number `digits` × 10^`exponent`. A float has at most 17 digits.
 type Figure { digits: Int, exponent: Int }
 
+// How many times 10^`place` goes into this.
+spec fn Figure.in_units(self, place: Int) -> Int { @digits * 10.power(@exponent - place) }
+
 fn Figure.of(number: F64) -> Figure {
   (digits, exponent) = number.decimal_digits() else panic("the number is finite")
   Figure { digits, exponent }
@@ -25,10 +28,22 @@ fn Figure.of(number: F64) -> Figure {
 fn Figure.round_up(self) -> Figure {
   require @digits > 0
 
+  claim 10 <= result.digits <= 99 and result.exponent >= @exponent - 1
+
+  // **Statements.** It never falls short by as much as a billionth, or adds as much as its last
+  // digit.
+  claim 1_000_000_000 * (@in_units(@exponent - 1) - result.in_units(@exponent - 1))
+    < result.in_units(@exponent - 1)
+  claim result.in_units(@exponent - 1) - @in_units(@exponent - 1)
+    < 10.power(result.exponent - @exponent + 1)
+
   // `step` is one in the second digit, which there has to be.
   padded = 10 * @digits
   var step = 1, exponent = @exponent - 1
   while padded / step >= 100 {
+    invariant exponent >= @exponent - 1 and step == 10.power(exponent - @exponent + 1)
+    invariant step >= 1 and 10 * step <= padded
+
     step *= 10
     exponent += 1
   }
