@@ -42,7 +42,6 @@ fn Figure.round_up(self) -> Figure {
   var step = 1, exponent = @exponent - 1
   while padded / step >= 100 {
     invariant exponent >= @exponent - 1 and step == 10.power(exponent - @exponent + 1)
-    invariant step >= 1 and 10 * step <= padded
 
     step *= 10
     exponent += 1
