@@ -1,7 +1,7 @@
 # Notes
 
 ## Open questions
-None.
+- **Should an ordinary calibration fail its own check?** Left as yes, since both calls follow their rules. README.md's calibration, a reference plus five weighings, is certified at 0.9545, but its simulation covers 0.933 and disagrees. Welch–Satterthwaite gives a narrower interval there than drawing from Student's t does. A certificate could instead be widened, or the verdict eased.
 
 ## Rules that always hold
 1. A quantity minus itself is exactly zero, with zero uncertainty.

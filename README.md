@@ -1,6 +1,6 @@
 # Measurements with shared uncertainty
 
-A TCP calculation server whose handles are measured quantities that remember their sources of error. Benches do arithmetic on the handles, and errors that readings share add or cancel as they should. `estimate` answers at once, with a ranked breakdown. `simulate` checks that answer by random sampling, in the background.
+A TCP calculation server whose handles are measured quantities that remember their sources of error. Benches do arithmetic on the handles, and errors that readings share add or cancel as they should. `estimate` answers at once, with a ranked breakdown. `certify` gives the line for a certificate. `simulate` checks either answer by random sampling, in the background.
 
     stet build
     tmp/main --listen 127.0.0.1:7000
@@ -30,6 +30,30 @@ Each request and reply is one line of JSON. Here a weight is compared with a 100
     < {"id":9,"result":{}}
     > {"id":10,"op":"simulate","handle":4,"unit":"mg","seed":1}
     < {"id":10,"result":{"agrees":true,"mean":0.2500257874156704,"uncertainty":0.02998215379754828,"low":0.19112833352560518,"high":0.30866833088068896,"unit":"mg","trials":1000000,"seed":1}}
+
+## A calibration
+Here a weight is compared five times with a reference whose certificate says (100 ± 0.00004) g at k = 2, on a balance that reads to 0.01 mg. The server is fresh again.
+
+    > {"id":1,"op":"measure","value":100,"uncertainty":0.00004,"k":2,"unit":"g","label":"reference"}
+    < {"id":1,"result":{"handle":1}}
+    > {"id":2,"op":"average","readings":[0.21,0.25,0.23,0.27,0.29],"unit":"mg","label":"weighings"}
+    < {"id":2,"result":{"handle":2}}
+    > {"id":3,"op":"measure","value":0,"uncertainty":0.0029,"unit":"mg","distribution":"rectangular","label":"resolution"}
+    < {"id":3,"result":{"handle":3}}
+    > {"id":4,"op":"add","left":1,"right":2}
+    < {"id":4,"result":{"handle":4}}
+    > {"id":5,"op":"add","left":4,"right":3}
+    < {"id":5,"result":{"handle":5}}
+    > {"id":6,"op":"certify","handle":5,"unit":"g"}
+    < {"id":6,"result":{"value":100.00025,"uncertainty":0.000024665968458586826,"unit":"g","coverage":0.9545,"dof":37,"k":2.07,"expanded":0.00005105855470927473,"statement":"(100.000250 ± 0.000052) g"}}
+    > {"id":7,"op":"simulate","handle":5,"unit":"g","coverage":0.9545,"seed":1}
+    < {"id":7,"result":{"agrees":false,"mean":100.00024996805813,"uncertainty":0.000028434703425812555,"low":100.00019449809588,"high":100.00030522072323,"unit":"g","trials":1000000,"seed":1,"coverage":0.9545,"expanded":0.00005105855470927473,"covered":0.932571}}
+
+The check finds that this certificate covers 93.3% and not 95.45%. Welch–Satterthwaite is an approximation, and can give a narrower interval than the simulation does when a few readings are combined with a well-known source of about their size.
+
+- **A balance's resolution needs its own source.** An average only knows the readings' scatter, and equal readings have none. For a balance that reads in steps of d, add a rectangular 0 ± d/√12, as above.
+- **With a `dof` of 2 or less, a simulated `mean` and `uncertainty` may not settle,** however many trials check the certificate. Go by `covered`, `low` and `high`. A low `dof` also gives rare, huge draws, and one that makes a root's or a logarithm's operand negative fails the simulation.
+- **High coverage needs many trials.** At 0.999, 10,000 trials should miss 10 times and may miss 12, so chance alone fails a sound certificate about one time in five. A million is enough.
 
 ## Calls
 Every request has an integer `id` and an `op`. Its reply has the same `id`, and a `result` or an `error`. Replies come in order, except that a simulation's comes when it ends. Fields in brackets are optional.
@@ -80,7 +104,7 @@ Every request has an integer `id` and an `op`. Its reply has the same `id`, and 
 - No request changes or drops a quantity that the bench holds, except the one that it releases. So releasing a source leaves it in all that was derived from it. A refused request leaves the bench exactly as it was.
 - Adding or subtracting two quantities whose dimensions differ is refused, as `incompatible_units` or, if memory is short, `server_full`. No other sum or difference is called incompatible. Working out a dimension, from a written unit or for a result, is only tested.
 - Subtracting a handle from itself gives exactly zero with zero uncertainty, unless memory or a limit refuses it. An estimate reports those zeros in any unit that it accepts.
-- Arithmetic does the operation that was asked for on the handles that were named, and an estimate is of the handle that was named. An `add`, `subtract`, `multiply` or `divide` of held handles is refused only for its units, for a value or a contribution that isn't finite, or by memory or a limit.
+- Arithmetic does the operation that was asked for on the handles that were named, and an estimate or a certificate is of the handle that was named. An `add`, `subtract`, `multiply` or `divide` of held handles is refused only for its units, for a value or a contribution that isn't finite, or by memory or a limit.
 - A request that names a handle which the bench doesn't hold is refused.
 
 **Of a connection.**
@@ -93,7 +117,12 @@ Every request has an integer `id` and an `op`. Its reply has the same `id`, and 
 - A derived quantity has exactly the sources of its operands. In a sum a source's two contributions are added, and in a difference they're subtracted.
 - A quantity's recipe, which is what a simulation repeats, has exactly the sources that its estimate counts, and each step comes after its operands.
 - A derived quantity's recipe keeps its operands' steps unchanged, provided that a handle which is in both stands for the same step in each.
-- A breakdown lists each of the quantity's sources once, with the label that's in its recipe, and the largest contribution first. The figures beside them are only tested.
+- A breakdown lists each of the quantity's sources once, with the label and `dof` that are in its recipe, and the largest contribution first. The other figures beside them are only tested.
+
+**Of certificates.**
+- Whenever a certificate and an estimate are both given, they have exactly the same value, uncertainty and unit. Asking for a certificate leaves the bench exactly as it was, and the code that works one out can reach no shared state.
+- Rounding an expanded uncertainty's digits gives two significant ones. It never loses as much as a billionth, or adds a whole one in the last place. Getting those digits from the float, rounding the value and writing the statement are only tested.
+- `dof` is infinite if every source with a finite one has canceled. Its value otherwise, and so that a shared source counts once and a canceled one not at all, is only tested.
 
 **Of simulations.**
 - A trial has exactly the recipe's steps. Each has one value in that trial, which every step that uses it gets, so a shared source is shared there too.
@@ -105,7 +134,8 @@ The proofs about recipes rest on no handle being used twice. The counter is prov
 ## What's only tested
 - Each operation's formula, the errors in products, quotients and functions, and the combined uncertainty.
 - Converting between units, and so every nonzero figure in a reply.
-- That `measure` and `simulate` use the fields that they're given, and the draws, the report and its verdict, with the allowance for rounding.
+- An average's mean and uncertainty, and a certificate's `k` and `expanded`.
+- That `measure`, `average` and `simulate` use the fields that they're given, and the draws, the report and its verdict, with the allowance for rounding.
 - Publishing, opening and withdrawing, and how much room a bench has left.
 - That each unreadable or overlong line gets one reply in its place, that a blank one gets none, and when a new connection is closed.
 - On the built server: that a line larger than its memory is discarded (test/long_line.stet); that a bench for which there's no room is told so (test/full.stet); the limits, that quick calls are answered while simulations run, and that simulations take fair turns (test/run.stet); that canceling or disconnecting stops the work (test/cancel.stet, which needs Linux); each request's refusal for lack of memory, and the recovery from it (test/memory.stet); and that a shortage of memory doesn't end a connection (test/shortage.stet), which rests on measured sizes.
@@ -113,5 +143,6 @@ The proofs about recipes rest on no handle being used twice. The counter is prov
 ## The code
 - `talk`, `protocol` and `calls` read a request and carry it out.
 - `quantity`, `recipes`, `steps`, `dimension` and `units` do the arithmetic, and `estimate` reports it.
+- `readings` averages weighings. `certificate` takes its factor from `student`, and its line from `statement`.
 - `trial` and `simulation` do the sampling. `board` and `jobs` run it in the background.
 - `bench` holds one connection's quantities, and `catalog` the published ones, each within a `quota`. `memory` says whether the process has room for more.
