@@ -1,10 +1,10 @@
 # Notes
 
 ## Open questions
-- **Should an ordinary calibration fail its own check?** Left as yes, since both calls follow their rules. README.md's calibration, a reference plus five weighings, is certified at 0.9545, but its simulation covers 0.933 and disagrees. Welch–Satterthwaite gives a narrower interval there than drawing from Student's t does. A certificate could instead be widened, or the verdict eased.
+- **What should a difference of temperatures be in `degC`?** The server can't tell a difference from a temperature, so 20.5 `degC` minus 20.1 `degC` is 0.4 `K`, which is reported as −272.75 `degC`. That would make a temperature minus itself −273.15 `degC`, against rule 1, so that one case is reported as 0. Other differences could be refused in `degC`, or left unshifted too, if there were a rule for recognizing them.
 
 ## Rules that always hold
-1. A quantity minus itself is exactly zero, with zero uncertainty.
+1. A quantity minus itself is exactly zero, with zero uncertainty, even in `degC`.
 2. Adding or subtracting incompatible units is always refused.
 3. Releasing a source's handle never removes its contribution from quantities already derived from it.
 4. An error that readings share is counted as one error, so it adds or cancels, in estimates and simulations alike, and whichever bench took the readings.
@@ -18,6 +18,8 @@
 12. A statement never shows less uncertainty than `expanded`, beyond one part in a billion.
 13. A certificate's value and uncertainty are exactly the estimate's, and asking for one changes nothing.
 14. A source counts once in a certificate's `dof`, and is drawn once in a trial, however it's shared. One that has canceled doesn't affect `dof`.
+15. A temperature has exactly the same uncertainty, breakdown, `dof` and `expanded` in `degC` as in `K`. With the same seed, its simulation has the same verdict and `covered`.
+16. `degC` makes no difference to a bench that never meets it.
 
 ## Other rules
 - Numbers are 64-bit floats, so a value has about 16 digits. A result that's too small for one fades to zero, and its simulation then agrees. One that overflows is refused.
@@ -28,6 +30,9 @@
 - A source of any distribution counts in a certificate's `dof`. That's rounded down before it's compared with a million, so 1,000,000.5 gives 1000000 and not `null`.
 - Only a unit that's written `1` is left off a statement, so `%` and `g/g` are shown.
 - `exp` and `ln` need a plain number, and `sqrt` a unit whose exponents are all even. The root of zero is refused unless it has no sources.
+- 273.15 is added to or taken from a number's decimal digits, and the result is rounded once. A temperature is kept in kelvin, so near 0 `degC` it has about 13 decimals. An average's uncertainty uses all of its readings' digits.
+- Only a reading in `degC` is refused for being below absolute zero. One in `K` may be a negative correction, and a result or a trial may be below −273.15 `degC`.
+- In `degC`, a quantity minus itself means a `subtract` whose operands are the same quantity, by one handle or through `open`. Its estimate, certificate and simulation all show 0. Any other 0 `K` is −273.15 `degC`, even one that's derived from that difference.
 - A unit with `*` after `/` is refused as ambiguous.
 - Handle numbers aren't consecutive, and aren't used again until the server restarts.
 - Benches share a quantity by `publish`. There's no sign-in, so anyone who reaches the port may open or withdraw a name, or use up the room for names.
@@ -36,6 +41,7 @@
 - A simulation fails if any step of any trial has no finite value, even a step that would cancel later.
 - A simulation with no `coverage` agrees when its mean and its standard deviation are each off by at most 5% of the estimated uncertainty. The verdict also allows for floating-point rounding, by one last bit of each step that has a source behind it. The allowance is enough for nine trials in ten, so a calculation whose rare trials round far worse may disagree even though its errors cancel. Its 95% interval is averaged over batches of 10,000 to 19,999 trials.
 - A trial is `covered` if it misses the interval by no more than its batch's allowance for rounding, or by no more than one last bit of each of its own steps. So the rare, huge draws of a Student's t don't count against errors that cancel.
+- A certificate isn't widened to pass its check, and the verdict isn't eased, so with few readings a sound certificate may disagree.
 - A simulation with `coverage` is refused at once if its certificate would be.
 - Running simulations share the processors equally, by their steps.
 - A simulation goes on after its handle is released. A shutdown ends it, with `shutting_down` in place of its reply. Closing the sending side cancels it, with no reply.
