@@ -1,18 +1,19 @@
 // Averages repeated readings. They usually differ only in their last digits, where a float's
 // rounding would show, so the sums are exact and are of the decimal digits that a bench wrote.
 import big { Integer }
+import ./exact { power_of_ten }
 
 pub type Readings = List<F64> where it.size >= 2, "must have at least two numbers"
 
-// Returns the mean, and its standard uncertainty s/√n.
-pub fn average(readings: Readings) -> (F64, F64) {
-  decimals = readings.map(reading => reading.decimal_digits() else panic("a reading is finite"))
+// Returns the mean, and its standard uncertainty s/√n, with `offset` added to each reading.
+pub fn average(readings: Readings, offset: F64 = 0.0) -> (F64, F64) {
+  decimals = readings.map(reading => exact.sum(reading, offset))
   var places = 0
-  for (_, exponent) in decimals { places = max(places, -exponent) }
+  for decimal in decimals { places = max(places, decimal.places()) }
 
   var sum = Integer.from_int(0), sum_of_squares = Integer.from_int(0)
-  for (digits, exponent) in decimals {
-    whole = power_of_ten(exponent + places).mul_int(digits)
+  for decimal in decimals {
+    whole = decimal.scaled(places)
     sum = sum.add(whole)
     sum_of_squares = sum_of_squares.add(whole.mul(whole))
   }
@@ -24,8 +25,6 @@ pub fn average(readings: Readings) -> (F64, F64) {
   divisor = power_of_ten(places).mul_int(count)
   (quotient(sum, divisor), quotient(root, divisor.mul_int(count - 1).shl(64)))
 }
-
-fn power_of_ten(exponent: Size) -> Integer { Integer.from_int(10).pow(exponent) }
 
 fn quotient(dividend: Integer, divisor: Integer) -> F64 {
   dividend.divide_to_float(divisor) else panic("neither figure is larger than the largest reading")

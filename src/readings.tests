@@ -34,3 +34,12 @@ test "an average matches the textbook's formulas" (first: i8, second: i8, rest: 
   (value, uncertainty) = average(all)
   expect value.is_near(mean, 1e-12) and uncertainty.is_near(deviation / count.sqrt(), 1e-12)
 }
+
+test "an offset moves the mean, and takes none of the scatter's digits" {
+  expect average([0.1, 0.2], 273.15) == (273.3, 0.05)
+  expect average([1e-300, 3e-300], 273.15) == (273.15, 1e-300)
+
+  largest = F64.max_value()
+  expect average([largest, -largest], 273.15) == (273.15, largest)
+  expect average([largest, largest], 273.15) == (largest, 0.0)
+}
