@@ -167,7 +167,7 @@ fn create(
 fn new_source(handle: Handle, call: protocol.Measure) -> Quantity {
   unit = units.parse(call.unit)
   source = Source {
-    value: unit.to_base(call.value),
+    value: unit.value_to_base(call.value),
     uncertainty: unit.to_base(standard_uncertainty(call)),
     distribution: call.distribution,
     label: call.label,
@@ -183,15 +183,18 @@ fn standard_uncertainty(call: protocol.Measure) -> F64 {
 }
 
 fn new_average(handle: Handle, call: protocol.Average) -> Quantity {
-  (value, uncertainty) = readings.average(call.readings)
-  dof = F64(call.readings.size - 1)
-  new_source(handle, protocol.Measure {
-    value,
-    uncertainty,
-    unit: call.unit,
+  unit = units.parse(call.unit)
+  for reading in call.readings { unit.check_reading(reading) }
+
+  (mean, uncertainty) = readings.average(call.readings, unit.offset)
+  source = Source {
+    value: unit.to_base(mean),
+    uncertainty: unit.to_base(uncertainty),
     label: call.label,
-    dof,
-  })
+    dof: F64(call.readings.size - 1),
+  }
+
+  quantity.measure(handle, source, unit.dimension)
 }
 
 fn run_binary(edit bench: Bench, operation: Binary, call: protocol.Operands) -> OneHandle {
@@ -211,7 +214,11 @@ fn run_binary(edit bench: Bench, operation: Binary, call: protocol.Operands) -> 
 
   // **Zero.** Subtracting a handle from itself gives an exact zero, if there's room for it.
   claim if operation is :subtract and call.left == call.right and (old bench).holds(call.left) {
-    if succeeds { bench.get(result.handle).is_exact_zero() } else { lacked_room() }
+    if succeeds {
+      bench.get(result.handle).is_exact_zero() and bench.get(result.handle).is_self_difference()
+    } else {
+      lacked_room()
+    }
   }
 
   (left, right) = (bench.get(call.left), bench.get(call.right))

@@ -208,3 +208,59 @@ test "an average needs two finite readings, and a unit that they can be converte
     expect call("a", "average", "'readings':[1e308,-1e308],'unit':'t'") == "out_of_range"
   })
 }
+
+test "a temperature's value is shifted, and its uncertainty isn't" {
+  with_server(() => {
+    room = measure("a", 20.1, 0.05, "degC")
+    expect describe("a", room) == "293.25 ± 0.05 K from [(1, 0.05)]"
+    expect call("a", "estimate", "'handle':{room},'unit':'mK'")
+      == `{"value":293250,"uncertainty":50,"unit":"mK","breakdown":[`
+        + `{"source":1,"label":"","contribution":50,"share":1}]}`
+    expect call("a", "estimate", "'handle':{room},'unit':'degC'")
+      == `{"value":20.1,"uncertainty":0.05,"unit":"degC","breakdown":[`
+        + `{"source":1,"label":"","contribution":0.05,"share":1}]}`
+
+    expect try_function("power", 26.85, 0.5, "°C", ",'exponent':2")
+      == "90000 ± 300 K^2 from [(2, 300)]"
+  })
+}
+
+test "a reading in degC can't be below absolute zero, even if it's one of several" {
+  with_server(() => {
+    expect call("a", "measure", "'value':-273.16,'uncertainty':1,'unit':'degC'") == "out_of_range"
+    expect call("a", "average", "'readings':[20.1,-300,20.2],'unit':'degC'") == "out_of_range"
+
+    expect describe("a", measure("a", -273.15, 0.0, "degC")) == "0 ± 0 K from []"
+    for (unit, expected) in [("°C", "0 ± 0 K from []"), ("K", "-273.15 ± 0 K from []")] {
+      mean = client.create("a", "average", "'readings':[-273.15,-273.15],'unit':'{unit}'")
+      expect describe("a", mean) == expected
+    }
+  })
+}
+
+test "degC doesn't mix with other units" {
+  with_server(() => {
+    for unit in ["mdegC", "degC^2", "ppm/degC"] {
+      expect call("a", "measure", "'value':1,'uncertainty':1,'unit':'{unit}'") == "unknown_unit"
+    }
+
+    (room, gram) = (measure("a", 20.1, 0.05, "degC"), measure("a", 1.0, 0.0, "g"))
+    expect call("a", "add", "'left':{room},'right':{gram}") == "incompatible_units"
+    expect call("a", "estimate", "'handle':{gram},'unit':'degC'") == "incompatible_units"
+  })
+}
+
+fn average_of(hundredths: [Int], unit: Str) -> (F64, F64) {
+  values = hundredths.map(reading => F64.from_decimal(reading, -2))
+  mean = new_average(Handle(1), protocol.Average { readings: values, unit })
+  (mean.value, mean.uncertainty())
+}
+
+test "readings have exactly the same average in degC as in K" (
+  first: i8,
+  second: i8,
+  rest: List<i8>,
+) {
+  all = (rest + [first, second]).map(reading => Int(reading))
+  expect average_of(all, "degC") == average_of(all.map(reading => reading + 27315), "K")
+}

@@ -39,8 +39,8 @@ pub fn of(quantity: Quantity, requested_unit: Text?, coverage: Coverage) -> Cert
     result.statement == statement.of(result.value, result.expanded, result.unit)
   }
 
-  (symbol, unit) = units.for_report(quantity.dimension, requested_unit)
-  value = unit.from_base(quantity.value)
+  (symbol, unit) = units.for_report(quantity, requested_unit)
+  value = unit.value_from_base(quantity.value)
   uncertainty = unit.from_base(quantity.uncertainty())
   dof = effective_dof(quantity)
   k = student.factor(coverage, dof)

@@ -156,3 +156,39 @@ test "a certificate is refused for its coverage, its unit, its handle or its siz
     expect call("a", "certify", "'handle':{measure("a", 0.0, 1e308, "1")}") == "out_of_range"
   })
 }
+
+test "a temperature is certified on either scale, in the request's spelling" {
+  with_server(() => {
+    for (value, uncertainty, from, to, expected) in [
+      (20.1, 0.05, "degC", "degC", "(20.10 ± 0.10) degC"),
+      (20.1, 0.05, "degC", "°C", "(20.10 ± 0.10) °C"),
+      (0.0, 0.01, "°C", "K", "(273.150 ± 0.020) K"),
+      (0.0, 0.01, "°C", "degC", "(0.000 ± 0.020) degC"),
+      (77.35, 0.02, "K", "degC", "(-195.800 ± 0.040) degC"),
+      (20.005, 0.0498, "degC", "degC", "(20.01 ± 0.10) degC"),
+      (-273.15, 0.0, "degC", "degC", "(-273.15 ± 0) degC"),
+      (0.0, 0.05, "K", "degC", "(-273.15 ± 0.10) degC"),
+    ] {
+      found = certify("a", measure("a", value, uncertainty, from), to)
+      expect found.statement == expected and found.unit == to
+    }
+  })
+}
+
+test "a temperature minus itself is zero in degC, though other differences are shifted" {
+  with_server(() => {
+    (room, nominal) = (measure("a", 20.1, 0.05, "degC"), measure("a", 20.1, 0.0, "degC"))
+    expect call("a", "publish", "'name':'room','handle':{room}") == `{}`
+    opened = create("a", "open", "'name':'room'")
+    for (left, right) in [(room, room), (nominal, nominal), (room, opened)] {
+      for unit in ["degC", "°C", "K"] {
+        expect certify("a", combine("a", "subtract", left, right), unit).statement
+          == "(0 ± 0) {unit}"
+      }
+    }
+
+    deviation = combine("a", "subtract", room, nominal)
+    expect certify("a", deviation, "K").statement == "(0.00 ± 0.10) K"
+    expect certify("a", deviation, "degC").statement == "(-273.15 ± 0.10) degC"
+  })
+}

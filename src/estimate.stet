@@ -36,11 +36,15 @@ pub fn of(quantity: Quantity, requested_unit: Text?) -> Estimate {
     }
   }
 
-  // An exact zero is reported as one, in any unit.
-  claim if succeeds and quantity.value == 0.0 { result.value == 0.0 }
+  // A quantity minus itself is reported as zero in any unit, and so is any other zero unless it's
+  // in degrees Celsius.
+  claim if succeeds and quantity.value == 0.0 {
+    result.value == 0.0 or (units.is_celsius(result.unit) and not quantity.is_self_difference())
+  }
+
   claim if succeeds and quantity.uncertainty() == 0.0 { result.uncertainty == 0.0 }
 
-  (symbol, unit) = units.for_report(quantity.dimension, requested_unit)
+  (symbol, unit) = units.for_report(quantity, requested_unit)
   uncertainty = quantity.uncertainty()
   breakdown = rank_sources(quantity).map(source => {
     contribution = quantity.contribution(source)
@@ -55,7 +59,7 @@ pub fn of(quantity: Quantity, requested_unit: Text?) -> Estimate {
   })
 
   Estimate {
-    value: unit.from_base(quantity.value),
+    value: unit.value_from_base(quantity.value),
     uncertainty: unit.from_base(uncertainty),
     unit: symbol,
     breakdown,

@@ -169,6 +169,11 @@ pub fn Quantity.contribution(self, source: Handle) -> F64 { @contributions.get(s
 // The combined standard uncertainty.
 pub fn Quantity.uncertainty(self) -> F64 { numbers.root_sum_square(@contributions.values()) }
 
+// Whether this was made by subtracting a quantity from itself.
+pub fn Quantity.is_self_difference(self) -> Bool {
+  @recipe.get(@last_step) is some(:binary(:subtract, left, right)) and left == right
+}
+
 pub spec fn Quantity.is_exact_zero(self) -> Bool {
   @value == 0.0 and every _, contribution in @contributions { contribution == 0.0 }
 }

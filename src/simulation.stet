@@ -73,7 +73,7 @@ pub fn Plan.new(
   requested_unit: Text?,
   coverage: Coverage? = none,
 ) -> Plan {
-  (symbol, unit) = units.for_report(quantity.dimension, requested_unit)
+  (symbol, unit) = units.for_report(quantity, requested_unit)
   interval = coverage.map(asked => Interval.new(quantity, requested_unit, asked))
   Plan { quantity, trials, seed, symbol, unit, interval }
 }
@@ -121,10 +121,10 @@ pub fn Plan.report(self, progress: Progress) -> Report {
     } else {
       tally.agrees_with(quantity.uncertainty())
     },
-    mean: @unit.from_base(quantity.value + tally.mean),
+    mean: @unit.value_from_base(quantity.value + tally.mean),
     uncertainty: @unit.from_base(tally.standard_deviation()),
-    low: @unit.from_base(quantity.value + tally.low),
-    high: @unit.from_base(quantity.value + tally.high),
+    low: @unit.value_from_base(quantity.value + tally.low),
+    high: @unit.value_from_base(quantity.value + tally.high),
     unit: @symbol,
     trials: tally.trials,
     seed: @seed,

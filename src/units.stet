@@ -1,11 +1,18 @@
 // Units, as clients write them. Numbers are converted to SI base units on the way in and back on
 // the way out, so the arithmetic only has to know dimensions.
 import ./dimension { Dimension, Exponent, dimensionless }
+import ./exact
+import ./quantity { Quantity }
 import ./refusal { Refusal }
 
 // One of this unit is `factor` × 10^`decades` base units. The power of ten is kept apart so that a
 // prefix only moves the decimal point, and 100.00012 g reads back with the same digits.
-pub type Unit { pub readonly dimension: Dimension, decades: Int = 0, factor: F64 = 1.0 }
+pub type Unit {
+  pub readonly dimension: Dimension,
+  decades: Int = 0,
+  factor: F64 = 1.0,
+  pub readonly offset: F64 = 0.0,  // how far its zero is above the base unit's
+}
 
 fn define(exponents: [Exponent; 7], decades: Int = 0, factor: F64 = 1.0) -> Unit {
   Unit { dimension: Dimension { exponents }, decades, factor }
@@ -14,7 +21,11 @@ fn define(exponents: [Exponent; 7], decades: Int = 0, factor: F64 = 1.0) -> Unit
 // The exponents are those of kg, m, s, A, K, mol and cd.
 const mass: [Exponent; 7] = [1, 0, 0, 0, 0, 0, 0]
 const time: [Exponent; 7] = [0, 0, 1, 0, 0, 0, 0]
+const temperature: [Exponent; 7] = [0, 0, 0, 0, 1, 0, 0]
 const pressure: [Exponent; 7] = [1, -1, -2, 0, 0, 0, 0]
+
+// This unit stands alone, since its offset has no meaning in a product or with a prefix.
+const celsius: Unit = Unit { ..define(temperature), offset: 273.15 }
 
 // The units that may have a prefix.
 table metric_unit(symbol: Str) -> Unit? {
@@ -22,7 +33,7 @@ table metric_unit(symbol: Str) -> Unit? {
   "m"   => define([0, 1, 0, 0, 0, 0, 0])
   "s"   => define(time)
   "A"   => define([0, 0, 0, 1, 0, 0, 0])
-  "K"   => define([0, 0, 0, 0, 1, 0, 0])
+  "K"   => define(temperature)
   "mol" => define([0, 0, 0, 0, 0, 1, 0])
   "cd"  => define([0, 0, 0, 0, 0, 0, 1])
   "L"   => define([0, 3, 0, 0, 0, 0, 0], -3)
@@ -80,6 +91,8 @@ fn look_up(symbol: Str) -> Unit? {
 
 // Reads a unit such as kg*m/s^2. A * after a / is refused, since people read a/b*c both ways.
 pub fn parse(text: Str) -> Unit {
+  if text is "degC" | "°C" { return celsius }
+
   var unit = Unit { dimension: dimensionless }
   (above, below) = text.cut('/')
   for term in above.split('*') { unit.multiply_by(term, 1) }
@@ -90,11 +103,16 @@ pub fn parse(text: Str) -> Unit {
   unit
 }
 
+pub spec fn is_celsius(symbol: Str) -> Bool { symbol == "degC" or symbol == "°C" }
+
 // Returns the symbol and the unit to report a quantity in, which is its base unit by default.
-pub fn for_report(dimension: Dimension, requested: Text?) -> (Text, Unit) {
-  symbol = requested else dimension.symbol()
+pub fn for_report(quantity: Quantity, requested: Text?) -> (Text, Unit) {
+  symbol = requested else quantity.dimension.symbol()
   unit = parse(symbol)
-  if unit.dimension != dimension { fail Refusal.incompatible_units }
+  if unit.dimension != quantity.dimension { fail Refusal.incompatible_units }
+
+  // A quantity minus itself has to be zero, and an offset would make it -273.15 degC.
+  if quantity.is_self_difference() { return (symbol, Unit { ..unit, offset: 0.0 }) }
   (symbol, unit)
 }
 
@@ -112,6 +130,25 @@ fn Unit.multiply_by(edit self, term: Str, sign: Int) {
   @factor = check_range(@factor * other.factor.powi(power))
 }
 
+// Refuses a reading that's below absolute zero. One in kelvin may be a negative correction.
+pub fn Unit.check_reading(self, reading: F64) {
+  if @offset != 0.0 and reading < -@offset { fail Refusal.out_of_range }
+}
+
+pub fn Unit.value_to_base(self, reading: F64) -> F64 {
+  @check_reading(reading)
+  @to_base(shift(reading, @offset))
+}
+
+pub fn Unit.value_from_base(self, value: F64) -> F64 { shift(@from_base(value), -@offset) }
+
+// The sum is of decimal digits, so that 20.1 degC reads back as 20.1.
+fn shift(number: F64, offset: F64) -> F64 {
+  if offset == 0.0 { return number }
+  exact.sum(number, offset).to_float() else panic("an offset is too small to overflow a float")
+}
+
+// This and `from_base` leave out the offset, as an uncertainty or a contribution needs.
 pub fn Unit.to_base(self, number: F64) -> F64 {
   if number == 0.0 { return 0.0 }
   move_point(check_range(number * @factor), @decades)
