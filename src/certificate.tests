@@ -192,3 +192,34 @@ test "a temperature minus itself is zero in degC, though other differences are s
     expect certify("a", deviation, "degC").statement == "(-273.15 ± 0.10) degC"
   })
 }
+
+test "an average temperature has the same certificates on another bench" {
+  with_server(() => {
+    mean = create("a", "average", "'readings':[20.1,20.3,20.2],'unit':'degC'")
+    (celsius, kelvin) = (certify("a", mean, "degC"), certify("a", mean, "K"))
+    expect celsius.uncertainty.is_near(0.0577350, 5e-8)
+    expect celsius.summary() == (2, 4.53, "(20.20 ± 0.27) degC")
+    expect kelvin
+      == Certificate { ..celsius, value: 293.35, unit: "K", statement: "(293.35 ± 0.27) K" }
+
+    expect call("a", "publish", "'name':'room','handle':{mean}") == `{}`
+    opened = create("b", "open", "'name':'room'")
+    expect certify("b", opened, "degC") == celsius and certify("b", opened, "K") == kelvin
+  })
+}
+
+test "temperatures can be corrected, averaged by hand and divided by" {
+  with_server(() => {
+    room = measure("a", 20.1, 0.05, "degC")
+    corrected = combine("a", "add", room, measure("a", -0.15, 0.12, "K"))
+    expect certify("a", corrected, "degC").statement == "(19.95 ± 0.26) degC"
+
+    both = combine("a", "add", room, measure("a", 20.5, 0.05, "degC"))
+    mean = combine("a", "divide", both, measure("a", 2.0, 0.0, "1"))
+    expect certify("a", mean, "degC").statement == "(20.300 ± 0.071) degC"
+
+    product = combine("a", "multiply", measure("a", 287.05, 0.0, "J/kg/K"), room)
+    density = combine("a", "divide", measure("a", 101325.0, 0.0, "Pa"), product)
+    expect certify("a", density, "kg/m^3").statement == "(1.20371 ± 0.00042) kg/m^3"
+  })
+}

@@ -26,8 +26,8 @@ fn check_simulation(edit client: Client, handle: Int) {
   if not reply.at("result").at("agrees").bool() { panic("a sum's simulation disagrees") }
 }
 
-fn check_statement(edit client: Client, handle: Int, expected: Str) {
-  reply = client.call("certify", "'handle':{handle}")
+fn check_statement(edit client: Client, handle: Int, expected: Str, more_fields: Str = "") {
+  reply = client.call("certify", "'handle':{handle}{more_fields}")
   if reply.at("result").at("statement").as_text() != expected {
     panic("expected {expected}: {reply.root().json()}")
   }
@@ -38,6 +38,9 @@ fn check_largest_certificates(port: net.Port) {
   var client = Client.new(port)
   mean = client.create("average", "'readings':[{"1,3,".repeat(1010)}2],'unit':'kg'")
   check_statement(edit client, mean, "(2.000 ± 0.045) kg")
+
+  room = client.create("average", "'readings':[{"1,3,".repeat(1008)}4,5e-324],'unit':'degC'")
+  check_statement(edit client, room, "(2.000 ± 0.045) degC", ",'unit':'degC'")
 
   total = harness.sum_of_readings(edit client, 5000, "{reading},'dof':200")
   check_statement(edit client, total, "(5000 ± 71) kg")
