@@ -165,6 +165,8 @@ fn create(
 }
 
 fn new_source(handle: Handle, call: protocol.Measure) -> Quantity {
+  claim if units.is_celsius(call.unit) and call.value < -273.15 { fails :out_of_range }
+
   unit = units.parse(call.unit)
   source = Source {
     value: unit.value_to_base(call.value),
@@ -183,6 +185,10 @@ fn standard_uncertainty(call: protocol.Measure) -> F64 {
 }
 
 fn new_average(handle: Handle, call: protocol.Average) -> Quantity {
+  claim if units.is_celsius(call.unit) and call.readings.any(reading => reading < -273.15) {
+    fails :out_of_range
+  }
+
   unit = units.parse(call.unit)
   for reading in call.readings { unit.check_reading(reading) }
 

@@ -2,6 +2,8 @@
 import server/scenarios
 import ./client { average_weighings, call, combine, create, measure, with_server }
 import ./estimate { Estimate }
+import ./handles { Handle }
+import ./steps { Source }
 
 with scenarios
 
@@ -222,4 +224,25 @@ test "temperatures can be corrected, averaged by hand and divided by" {
     density = combine("a", "divide", measure("a", 101325.0, 0.0, "Pa"), product)
     expect certify("a", density, "kg/m^3").statement == "(1.20371 ± 0.00042) kg/m^3"
   })
+}
+
+// Each part has a source's value, the digits and the decimal places of its uncertainty, and its
+// dof.
+test "only the value differs between degC and K" (parts: List<(i16, u16, u8, u8)>) {
+  dimension = units.parse("K").dimension
+  var total = quantity.measure(Handle(1), Source { value: 293.25, uncertainty: 0.0 }, dimension)
+  for at, (value, digits, places, dof) in parts {
+    uncertainty = F64.from_decimal(digits, -Int(places))
+    source = Source { value: F64(value) / 100.0, uncertainty, dof: F64(dof) + 1.0 }
+    term = quantity.measure(Handle(2 * at + 2), source, dimension)
+    total = quantity.combine(Handle(2 * at + 3), :subtract, term, total)
+  }
+
+  quick = estimate.of(total, "degC")
+  expect quick == Estimate { ..estimate.of(total, "K"), value: quick.value, unit: "degC" }
+
+  (celsius, kelvin) = (of(total, "degC", 0.9545), of(total, "K", 0.9545))
+  expect celsius
+    == Certificate { ..kelvin, value: quick.value, unit: "degC", statement: celsius.statement }
+  expect celsius.value.is_near(kelvin.value - 273.15, 1e-9)
 }
