@@ -49,11 +49,29 @@ Here a weight is compared five times with a reference whose certificate says (10
     > {"id":7,"op":"simulate","handle":5,"unit":"g","coverage":0.9545,"seed":1}
     < {"id":7,"result":{"agrees":false,"mean":100.00024996805813,"uncertainty":0.000028434703425812555,"low":100.00019449809588,"high":100.00030522072323,"unit":"g","trials":1000000,"seed":1,"coverage":0.9545,"expanded":0.00005105855470927473,"covered":0.932571}}
 
-The check finds that this certificate covers 93.3% and not 95.45%. Welch–Satterthwaite is an approximation, and can give a narrower interval than the simulation does when a few readings are combined with a well-known source of about their size.
+The check finds 93.3% of its trials inside this certificate's interval, and not 95.45%. Welch–Satterthwaite is an approximation, and can give a narrower interval than the simulation does when a few readings are combined with a well-known source of about their size.
 
+- **With few readings, `agrees: false` alone doesn't show that a certificate is wrong.** A calibration like this one was repeated 4,000 times against a known truth. With five readings the statement covered the truth 95% of the time, yet only 10 of 100 checks agreed.
+- **Take ten readings.** With ten, 97 of 100 checks agreed. Too few can also make the statement itself too narrow: with two readings and a much better reference, it covered the truth only 89% of the time.
 - **A balance's resolution needs its own source.** An average only knows the readings' scatter, and equal readings have none. For a balance that reads in steps of d, add a rectangular 0 ± d/√12, as above.
 - **With a `dof` of 2 or less, a simulated `mean` and `uncertainty` may not settle,** however many trials check the certificate. Go by `covered`, `low` and `high`. A low `dof` also gives rare, huge draws, and one that makes a root's or a logarithm's operand negative fails the simulation.
 - **High coverage needs many trials.** At 0.999, 10,000 trials should miss 10 times and may miss 12, so chance alone fails a sound certificate about one time in five. A million is enough.
+
+## A temperature
+Here the room is read ten times, on a thermometer whose certificate gives a correction of (−0.15 ± 0.10) K at k = 2. The server is fresh again.
+
+    > {"id":1,"op":"average","readings":[20.1,20.3,20.2,20.2,20.1,20.3,20.2,20.4,20.0,20.2],"unit":"degC","label":"room"}
+    < {"id":1,"result":{"handle":1}}
+    > {"id":2,"op":"measure","value":-0.15,"uncertainty":0.1,"k":2,"unit":"K","label":"correction"}
+    < {"id":2,"result":{"handle":2}}
+    > {"id":3,"op":"add","left":1,"right":2}
+    < {"id":3,"result":{"handle":3}}
+    > {"id":4,"op":"certify","handle":3,"unit":"°C"}
+    < {"id":4,"result":{"value":20.05000000000005,"uncertainty":0.061913918736689035,"unit":"°C","coverage":0.9545,"dof":74,"k":2.03,"expanded":0.12568525503547873,"statement":"(20.05 ± 0.13) °C"}}
+
+A temperature of t `degC`, or `°C`, is t + 273.15 `K`. All arithmetic is in kelvin, and so is a result with no `unit`. Uncertainties and contributions aren't shifted. A reading under 1,000 `degC` with up to nine decimals reads back with the same digits, though a calculated `value` can show a float's rounding, as above. A reading below −273.15 `degC` gets `out_of_range`.
+
+**Give corrections in `K`, and ask for differences in `K`.** A correction of −0.15 `degC` would add 273 K, and a difference of 0.4 K is reported as −272.75 `degC`. The one exception is a quantity minus itself, which is 0 in any unit.
 
 ## Calls
 Every request has an integer `id` and an `op`. Its reply has the same `id`, and a `result` or an `error`. Replies come in order, except that a simulation's comes when it ends. Fields in brackets are optional.
@@ -85,7 +103,7 @@ Every request has an integer `id` and an `op`. Its reply has the same `id`, and 
   - Rounding `dof` down or `expanded` up ignores a miss of under one part in a billion.
 - **Simulating.** `trials` is a million by default. `low` and `high` enclose the middle 95%. `agrees` means that the mean and the uncertainty both match the estimate to within 5% of its uncertainty. The same calculation, `trials` and `seed` give the same report. Keep your sending side open until it arrives, since closing it cancels your simulations.
 - **Checking a certificate.** With a `coverage`, `simulate` checks that certificate, and draws each normal source that has a finite `dof` from Student's t. `expanded` is the certificate's, and `covered` is the fraction of trials within value ± `expanded`. `agrees` then means that 1 − `covered` is at most 1.2 × (1 − `coverage`). Without a `coverage`, degrees of freedom are ignored.
-- **Units** are written like `g/cm^3` or `kg*m/s^2`. `g m s A K mol cd L Hz N Pa bar J W V ohm` take the prefixes `p n u µ m c d h k M G`, and `1 % ppm t ct lb oz ozt min h` take none. Give temperatures in `K`.
+- **Units** are written like `g/cm^3` or `kg*m/s^2`. `g m s A K mol cd L Hz N Pa bar J W V ohm` take the prefixes `p n u µ m c d h k M G`, and `1 % ppm t ct lb oz ozt min h` take none. `degC` and `°C` stand alone, and get `unknown_unit` with a prefix, an exponent or another unit, so write a coefficient as `ppm/K`.
 - **Errors.** A malformed request gets `bad_request`, and src/refusal.stet lists the other refusals. An error with no `id` member at all is the connection's last line.
 - **Unreadable lines.** A connection is *established* by its first well-formed request, which is one that doesn't get `bad_request`, even if it's refused for another reason. From then on, a line that isn't JSON in UTF-8, or has no usable `id`, gets `bad_request`, and one that's over the size limit gets `line_too_long`. That reply has `"id":null` and comes in the line's place. None of the line is carried out, and the bench keeps its handles and simulations. Until it's established, such a line closes the connection.
 - **Blank lines,** with nothing but spaces, tabs and carriage returns, are ignored on any connection if they're within the size limit.
@@ -103,7 +121,7 @@ Every request has an integer `id` and an `op`. Its reply has the same `id`, and 
 **Of every request,** from when it has been parsed until its reply is made. Reading and writing the JSON, and giving each connection its own bench, are only tested.
 - No request changes or drops a quantity that the bench holds, except the one that it releases. So releasing a source leaves it in all that was derived from it. A refused request leaves the bench exactly as it was.
 - Adding or subtracting two quantities whose dimensions differ is refused, as `incompatible_units` or, if memory is short, `server_full`. No other sum or difference is called incompatible. Working out a dimension, from a written unit or for a result, is only tested.
-- Subtracting a handle from itself gives exactly zero with zero uncertainty, unless memory or a limit refuses it. An estimate reports those zeros in any unit that it accepts.
+- Subtracting a handle from itself gives exactly zero with zero uncertainty, unless memory or a limit refuses it. An estimate reports those zeros in any unit that it accepts, even `degC`.
 - Arithmetic does the operation that was asked for on the handles that were named, and an estimate or a certificate is of the handle that was named. An `add`, `subtract`, `multiply` or `divide` of held handles is refused only for its units, for a value or a contribution that isn't finite, or by memory or a limit.
 - A request that names a handle which the bench doesn't hold is refused.
 
@@ -113,6 +131,7 @@ Every request has an integer `id` and an `op`. Its reply has the same `id`, and 
 - When the listener reports that it's closing one for lack of room, a shutdown, a stall or a long line, the server tries to write a last line. What that says is only tested.
 
 **Of quantities.**
+- Making one from a measurement or an average fails with `out_of_range` if any reading in `degC` is below −273.15. That warmer ones are accepted is only tested.
 - A derived quantity's value is its operation's result on its operands' values, by the same formula that a simulation uses.
 - A derived quantity has exactly the sources of its operands. In a sum a source's two contributions are added, and in a difference they're subtracted.
 - A quantity's recipe, which is what a simulation repeats, has exactly the sources that its estimate counts, and each step comes after its operands.
@@ -134,6 +153,7 @@ The proofs about recipes rest on no handle being used twice. The counter is prov
 ## What's only tested
 - Each operation's formula, the errors in products, quotients and functions, and the combined uncertainty.
 - Converting between units, and so every nonzero figure in a reply.
+- That a reading in `degC` keeps its digits, and that a temperature has the same uncertainty, breakdown, `dof`, `expanded`, verdict and `covered` in `degC` as in `K`.
 - An average's mean and uncertainty, and a certificate's `k` and `expanded`.
 - That `measure`, `average` and `simulate` use the fields that they're given, and the draws, the report and its verdict, with the allowance for rounding.
 - Publishing, opening and withdrawing, and how much room a bench has left.
@@ -143,6 +163,6 @@ The proofs about recipes rest on no handle being used twice. The counter is prov
 ## The code
 - `talk`, `protocol` and `calls` read a request and carry it out.
 - `quantity`, `recipes`, `steps`, `dimension` and `units` do the arithmetic, and `estimate` reports it.
-- `readings` averages weighings. `certificate` takes its factor from `student`, and its line from `statement`.
+- `readings` averages readings. It and `units` use `exact` to work on a number's decimal digits. `certificate` takes its factor from `student`, and its line from `statement`.
 - `trial` and `simulation` do the sampling. `board` and `jobs` run it in the background.
 - `bench` holds one connection's quantities, and `catalog` the published ones, each within a `quota`. `memory` says whether the process has room for more.
