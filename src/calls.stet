@@ -158,6 +158,8 @@ fn create(
   step_count: Size,
   make: fn(Handle) -> Quantity fails Refusal,
 ) -> OneHandle {
+  claim if fails { identical(bench, old bench) }
+
   check_memory(step_count * memory.per_step + bench.held.size * memory.per_handle)
   handle = Handles.next()
   bench.hold(handle, Frozen.of(make(handle)))
