@@ -118,43 +118,46 @@ Every request has an integer `id` and an `op`. Its reply has the same `id`, and 
 | Simulations | 8 at once on a connection, each of 10,000 to 1,000,000,000 trials |
 
 ## What's proved
-**Of every request,** from when it has been parsed until its reply is made. Reading and writing the JSON, and giving each connection its own bench, are only tested.
+The proofs are about keeping track of quantities and their sources. **The figures in a reply are only tested,** apart from the zeros below, and so is a simulation's verdict. Here a *bench* is what one connection holds, and a quantity's *recipe* is the measurements and operations, or *steps*, that made it.
+
+**Of every request,** from when it has been parsed until its reply is made. Reading and writing the JSON, and that each connection keeps a bench of its own from one line to the next, are only tested.
 - No request changes or drops a quantity that the bench holds, except the one that it releases. So releasing a source leaves it in all that was derived from it. A refused request leaves the bench exactly as it was.
-- Adding or subtracting two quantities whose dimensions differ is refused, as `incompatible_units` or, if memory is short, `server_full`. No other sum or difference is called incompatible. Working out a dimension, from a written unit or for a result, is only tested.
+- Adding or subtracting quantities of different kinds, such as a mass and a length, gets `incompatible_units` or, if memory is short, `server_full`. No other sum or difference is called incompatible. Working out the kind of a unit or a result is only tested.
 - Subtracting a handle from itself gives exactly zero with zero uncertainty, unless memory or a limit refuses it. An estimate reports those zeros in any unit that it accepts, even `degC`.
-- Arithmetic does the operation that was asked for on the handles that were named, and an estimate or a certificate is of the handle that was named. An `add`, `subtract`, `multiply` or `divide` of held handles is refused only for its units, for a value or a contribution that isn't finite, or by memory or a limit.
+- Arithmetic uses the operation and the handles that were named, and an estimate or a certificate is of the handle that was named.
+- An `add`, `subtract`, `multiply` or `divide` of held handles is refused only for its units, for a value or a contribution that isn't finite, or by memory or a limit. That other calls are accepted when they should be is only tested.
 - A request that names a handle which the bench doesn't hold is refused.
 
 **Of a connection.**
-- Once it's established, the loop that reads its lines never hangs up over one that's unreadable or too long. That leaves out a panic, and the listener's own reasons to end it, such as a stall, a shutdown or a failed write. That no line's bytes cause one of those is only tested.
-- Only a request that has just been parsed is carried out. Keeping all of an overlong line from the parser is only tested.
-- When the listener reports that it's closing one for lack of room, a shutdown, a stall or a long line, the server tries to write a last line. What that says is only tested.
+- Once it's established, the server never chooses to close it over a line that's unreadable or too long. A stall, a shutdown, a failed write or a crash can still end it. That no line's bytes cause one of those is only tested.
+- A line that can't be parsed is never carried out. That no part of an overlong line is taken for a request is only tested.
+- When it's closed for lack of room, a shutdown, a stall or a long line, the server tries to write a last line. What that says is only tested.
 
 **Of quantities.**
-- Making one from a measurement or an average fails with `out_of_range` if any reading in `degC` is below −273.15. That warmer ones are accepted is only tested.
+- Making one from a reading below −273.15 `degC` fails with `out_of_range`, even if it's one of several in an average. That `measure` and `average` pass their readings on to that check is only tested.
 - A derived quantity's value is its operation's result on its operands' values, by the same formula that a simulation uses.
 - A derived quantity has exactly the sources of its operands. In a sum a source's two contributions are added, and in a difference they're subtracted.
-- A quantity's recipe, which is what a simulation repeats, has exactly the sources that its estimate counts, and each step comes after its operands.
-- A derived quantity's recipe keeps its operands' steps unchanged, provided that a handle which is in both stands for the same step in each.
-- A breakdown lists each of the quantity's sources once, with the label and `dof` that are in its recipe, and the largest contribution first. The other figures beside them are only tested.
+- A simulation repeats a quantity's recipe. That has exactly the sources that the estimate counts, and each step comes after those that it uses.
+- A derived quantity's recipe keeps its operands' steps unchanged, provided that no handle number is used twice (see the next section).
+- A breakdown lists each of the quantity's sources once, with the label and `dof` that are in its recipe, and the largest contribution first.
 
 **Of certificates.**
-- Whenever a certificate and an estimate are both given, they have exactly the same value, uncertainty and unit. Asking for a certificate leaves the bench exactly as it was, and the code that works one out can reach no shared state.
-- Rounding an expanded uncertainty's digits gives two significant ones. It never loses as much as a billionth, or adds a whole one in the last place. Getting those digits from the float, rounding the value and writing the statement are only tested.
-- `dof` is infinite if every source with a finite one has canceled. Its value otherwise, and so that a shared source counts once and a canceled one not at all, is only tested.
+- A certificate has exactly the value and uncertainty that an estimate gives for the same handle and unit. Asking for one leaves the bench exactly as it was, and working it out can't touch anything that benches share.
+- Rounding `expanded` up gives two significant digits. It never loses as much as one part in a billion, or adds as much as 1 in the last digit. Getting the digits from the float, rounding the value and writing the statement are only tested.
+- A source that has canceled doesn't affect `dof`. Just one case is proved: the formula gives an infinite `dof` if every source with a finite one contributes exactly 0. Rounding can leave a trace of a source, as in a × b / b, and that trace still counts.
 
 **Of simulations.**
-- A trial has exactly the recipe's steps. Each has one value in that trial, which every step that uses it gets, so a shared source is shared there too.
-- Canceling takes that simulation, and no other, off the list of those to be answered, and so does collecting its reply. A result for one that's off the list is dropped.
+- A trial runs exactly the recipe's steps, and each has one value in that trial. So a shared source has the same draw wherever it's used.
+- A simulation is answered once. What's proved is the list of those awaiting an answer: canceling one, or collecting its reply, takes it and no other off the list, and a result for one that's off the list is dropped. That `cancel` acts on that list, and that each reply is sent, are only tested.
 
 ## What's checked as it runs
 The proofs about recipes rest on no handle being used twice. The counter is proved to rise, but no proof follows its numbers from one connection to another. So each calculation checks that its handle is new to its operands, and that they agree on which of their shared steps are sources. If that ever failed, it would end the connection.
 
 ## What's only tested
 - Each operation's formula, the errors in products, quotients and functions, and the combined uncertainty.
-- Converting between units, and so every nonzero figure in a reply.
+- Converting between units.
 - That a reading in `degC` keeps its digits, and that a temperature has the same uncertainty, breakdown, `dof`, `expanded`, verdict and `covered` in `degC` as in `K`.
-- An average's mean and uncertainty, and a certificate's `k` and `expanded`.
+- An average's mean and uncertainty, and a certificate's `dof`, `k` and `expanded`.
 - That `measure`, `average` and `simulate` use the fields that they're given, and the draws, the report and its verdict, with the allowance for rounding.
 - Publishing, opening and withdrawing, and how much room a bench has left.
 - That each unreadable or overlong line gets one reply in its place, that a blank one gets none, and when a new connection is closed.
