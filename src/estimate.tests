@@ -1,0 +1,56 @@
+// Which results are reported in degC, as a client sees it.
+import server/scenarios
+import ./certificate { Certificate }
+import ./client { call, combine, create, measure, with_server }
+
+with scenarios
+
+fn statement_of(handle: Int, unit: Str) -> Text {
+  reply = call("a", "certify", "'handle':{handle},'unit':'{unit}'")
+  json.try_decode<Certificate>(reply)?.statement else reply
+}
+
+fn check_not_a_temperature(bench: Str, handle: Int) {
+  for op in ["estimate", "certify", "simulate"] {
+    for unit in ["degC", "°C"] {
+      expect call(bench, op, "'handle':{handle},'unit':'{unit}'") == "not_a_temperature"
+    }
+  }
+}
+
+test "a sum or a difference of temperatures isn't reported in degC, on any bench" {
+  with_server(() => {
+    (room, bath) = (measure("a", 20.1, 0.05, "degC"), measure("a", 20.5, 0.05, "degC"))
+    (correction, one) = (measure("a", -0.15, 0.12, "K"), measure("a", 1.0, 0.0, "1"))
+    rise = combine("a", "subtract", bath, room)
+    check_not_a_temperature("a", rise)
+    for (op, left, right) in [
+      ("subtract", room, bath),
+      ("subtract", room, measure("a", 20.0, 0.0, "degC")),
+      ("add", room, measure("a", -0.15, 0.12, "degC")),
+      ("multiply", combine("a", "subtract", room, room), one),
+      ("subtract", combine("a", "add", room, correction), combine("a", "add", room, correction)),
+    ] {
+      check_not_a_temperature("a", combine("a", op, left, right))
+    }
+
+    expect call("a", "publish", "'name':'rise','handle':{rise}") == `{}`
+    check_not_a_temperature("b", create("b", "open", "'name':'rise'"))
+    expect statement_of(rise, "K") == "(0.40 ± 0.15) K"
+    expect client.send("a", client.request(1, "certify", "'handle':{rise},'unit':'degC'"))
+      .contains("give corrections, and ask for differences, in K")
+  })
+}
+
+test "a temperature is reported in degC, even if a sum or a difference led to it" {
+  with_server(() => {
+    (room, bath) = (measure("a", 20.1, 0.05, "degC"), measure("a", 20.5, 0.05, "degC"))
+    half = combine("a", "divide", combine("a", "subtract", bath, room), measure("a", 2.0, 0.0, "1"))
+    expect statement_of(combine("a", "add", room, half), "degC") == "(20.300 ± 0.071) degC"
+
+    both = combine("a", "add", room, bath)
+    expect statement_of(combine("a", "subtract", both, room), "degC") == "(20.50 ± 0.10) degC"
+    expect statement_of(combine("a", "subtract", both, both), "degC") == "(0 ± 0) degC"
+    expect statement_of(measure("a", 4.2, 0.01, "K"), "degC") == "(-268.950 ± 0.020) degC"
+  })
+}
