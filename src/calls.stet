@@ -259,6 +259,24 @@ fn check_memory_for_breakdown(held: Quantity) {
   if bytes > memory.small_reply { check_memory(bytes) }
 }
 
+// **Temperatures.** Neither the sum nor the difference of two readings in degC is reported in degC.
+pub fn refuses_two_readings(
+  first: protocol.Measure,
+  second: protocol.Measure,
+  operation: Binary,
+  unit: Text,
+) -> Bool {
+  proved require units.is_celsius(first.unit), units.is_celsius(second.unit), units.is_celsius(unit)
+  require operation is :add | :subtract
+
+  claim if succeeds { result }
+
+  (left, right) = (new_source(Handle(1), first), new_source(Handle(2), second))
+  combined = quantity.combine(Handle(3), operation, left, right)
+  _ = units.for_report(combined, unit) catch reason { return reason is :not_a_temperature }
+  false
+}
+
 // The terms that the claims above use.
 
 spec fn is_release_of(request: Request, handle: Handle) -> Bool {

@@ -264,3 +264,72 @@ test "readings have exactly the same average in degC as in K" (
   all = (rest + [first, second]).map(reading => Int(reading))
   expect average_of(all, "degC") == average_of(all.map(reading => reading + 27315), "K")
 }
+
+type Thermometer = exact | uncertain | averaged
+type Quarters = Int where -6 <= it <= 6
+data Reading { degrees: i8, is_celsius: Bool, thermometer: Thermometer }
+
+// Each of these is in kelvin.
+type Term = plain(Reading) | root_of_product(Reading, Reading) | square_over(Reading, Reading)
+
+// A reading in degC is taken `raised_by` degrees higher.
+fn Reading.build(self, raised_by: F64) -> Quantity {
+  (unit, zero) = if @is_celsius { ("degC", raised_by) } else { ("K", 273.15) }
+  (handle, value) = (Handles.next(), zero + F64(@degrees))
+  match @thermometer {
+    :exact => new_source(handle, protocol.Measure { value, uncertainty: 0.0, unit, dof: none })
+    :uncertain => new_source(handle, protocol.Measure { value, uncertainty: 0.1, unit, dof: none })
+    :averaged => new_average(handle, protocol.Average { readings: [value, value + 1.0], unit })
+  }
+}
+
+fn binary(operation: Binary, left: Quantity, right: Quantity) -> Quantity {
+  quantity.combine(Handles.next(), operation, left, right)
+}
+
+fn Term.build(self, raised_by: F64) -> Quantity {
+  match self {
+    :plain(reading) => reading.build(raised_by)
+    :root_of_product(first, second) => {
+      product = binary(:multiply, first.build(raised_by), second.build(raised_by))
+      quantity.apply(Handles.next(), :sqrt, product)
+    }
+    :square_over(first, second) => {
+      square = quantity.apply(Handles.next(), :power(2), first.build(raised_by))
+      binary(:divide, square, second.build(raised_by))
+    }
+  }
+}
+
+fn constant_of(value: F64, unit: Str) -> Quantity {
+  new_source(Handles.next(), protocol.Measure { value, uncertainty: 0.0, unit, dof: none })
+}
+
+fn weighted_sum(terms: [(Quarters, Term)], raised_by: F64) -> Quantity {
+  var total = constant_of(0.0, "K")
+  for (quarters, term) in terms {
+    weight = constant_of(F64(quarters) / 4.0, "1")
+    total = binary(:add, total, binary(:multiply, weight, term.build(raised_by)))
+  }
+
+  total
+}
+
+test "a result is reported in degC just if it rises with its readings when they're really raised" (
+  first: Quarters,
+  thermometer: Thermometer,
+  rest: List<(Quarters, Term)>,
+) with Handles = handles.Counter.new() {
+  terms = rest + [(first, Term.plain(Reading { degrees: 20, is_celsius: true, thermometer }))]
+  total = weighted_sum(terms, 0.0)
+  rise = (weighted_sum(terms, 0.001).value - weighted_sum(terms, -0.001).value) / 0.002
+
+  // This can't measure the rise closely enough to judge the ends, which estimate.tests has.
+  if (rise - 1.0).abs() < 0.499999 {
+    expect estimate.of(total, "degC").value.is_near(total.value - 273.15, 1e-9)
+  } else if (rise - 1.0).abs() > 0.500001 {
+    expect estimate.of(total, "degC") fails :not_a_temperature
+  }
+
+  expect estimate.of(total, "K").value == total.value
+}

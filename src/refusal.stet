@@ -4,6 +4,7 @@ pub table Refusal      | message: Str {
   unknown_handle       | "this connection holds no such handle"
   unknown_unit         | "the unit isn't known, or isn't written like kg*m/s^2"
   incompatible_units   | "the units aren't compatible"
+  not_a_temperature    | "this isn't a temperature, so give corrections, and ask for differences, in K"
   out_of_range         | "a number or a unit's exponent is too large or too small to represent"
   undefined            | "the result, or its sensitivity to a source, isn't a finite number"
   undefined_trial      | "some of the sources' possible values give no finite result"
