@@ -1,7 +1,7 @@
 # Notes
 
 ## Open questions
-- **What should a difference of temperatures be in `degC`?** The server can't tell a difference from a temperature, so 20.5 `degC` minus 20.1 `degC` is 0.4 `K`, which is reported as −272.75 `degC`. That would make a temperature minus itself −273.15 `degC`, against rule 1, so that one case is reported as 0. Other differences could be refused in `degC`, or left unshifted too, if there were a rule for recognizing them.
+None.
 
 ## Rules that always hold
 1. A quantity minus itself is exactly zero, with zero uncertainty, even in `degC`.
@@ -20,6 +20,7 @@
 14. A source counts once in a certificate's `dof`, and is drawn once in a trial, however it's shared. One that has canceled doesn't affect `dof`.
 15. A temperature has exactly the same uncertainty, breakdown, `dof` and `expanded` in `degC` as in `K`. With the same seed, its simulation has the same verdict and `covered`.
 16. `degC` makes no difference to a bench that never meets it.
+17. Of two readings in `degC`, neither their sum nor their difference is ever reported as a temperature in `degC`.
 
 ## Other rules
 - Numbers are 64-bit floats, so a value has about 16 digits. A result that's too small for one fades to zero, and its simulation then agrees. One that overflows is refused.
@@ -32,7 +33,8 @@
 - `exp` and `ln` need a plain number, and `sqrt` a unit whose exponents are all even. The root of zero is refused unless it has no sources.
 - 273.15 is added to or taken from a number's decimal digits, and the result is rounded once. A temperature is kept in kelvin, so near 0 `degC` it has about 13 decimals. An average's uncertainty uses all of its readings' digits.
 - Only a reading in `degC` is refused for being below absolute zero. One in `K` may be a negative correction, and a result or a trial may be below −273.15 `degC`.
-- In `degC`, a quantity minus itself means a `subtract` whose operands are the same quantity, by one handle or through `open`. Its estimate, certificate and simulation all show 0. Any other 0 `K` is −273.15 `degC`, even one that's derived from that difference.
+- In `degC`, a quantity minus itself means a `subtract` whose operands are the same quantity, by one handle or through `open`. Its estimate, certificate and simulation all show 0. What's derived from that difference is judged like any other result.
+- A result whose rise with its `degC` readings isn't a finite number gets `not_a_temperature` in `degC`. One of another kind, such as a mass, gets `incompatible_units`.
 - A unit with `*` after `/` is refused as ambiguous.
 - Handle numbers aren't consecutive, and aren't used again until the server restarts.
 - Benches share a quantity by `publish`. There's no sign-in, so anyone who reaches the port may open or withdraw a name, or use up the room for names.

@@ -71,7 +71,13 @@ Here the room is read ten times, on a thermometer whose certificate gives a corr
 
 A temperature of t `degC`, or `°C`, is t + 273.15 `K`. All arithmetic is in kelvin, and so is a result with no `unit`. Uncertainties and contributions aren't shifted. A reading under 1,000 `degC` with up to nine decimals reads back with the same digits, though a calculated `value` can show a float's rounding, as above. A reading below −273.15 `degC` gets `out_of_range`.
 
-**Give corrections in `K`, and ask for differences in `K`.** A correction of −0.15 `degC` would add 273 K, and a difference of 0.4 K is reported as −272.75 `degC`. The one exception is a quantity minus itself, which is 0 in any unit.
+**Give corrections in `K`, and ask for differences in `K`,** since a correction of −0.15 `degC` adds 273 K. A result with `degC` readings behind it, even exact ones, is reported in `degC` only if raising them all by one degree would raise it by more than 0.5 and less than 1.5 degrees, to first order. Otherwise `estimate`, `certify` and `simulate` get `not_a_temperature`. So the mean of two readings is reported, and their sum and their difference aren't. The one exception is a quantity minus itself, which is 0 in any unit.
+
+That rule has limits:
+- It only guards reports in `degC`. A reading plus a correction in `degC` is still 273 too high in `K`, and in whatever is calculated from it.
+- It doesn't judge a result with no `degC` reading behind it. A difference of 0.4 K between readings in `K` is reported as −272.75 `degC`.
+- A mistake passes if the result still rises by about a degree, as when a correction in `degC` is added to a reading in `K`, or to one of three readings before their mean is taken.
+- A sound temperature is refused if half or more of its weight is on readings in `K`, as in the mean of one reading on each scale. Ask for it in `K`. At exactly 0.5 or 1.5, a float's rounding can decide.
 
 ## Calls
 Every request has an integer `id` and an `op`. Its reply has the same `id`, and a `result` or an `error`. Replies come in order, except that a simulation's comes when it ends. Fields in brackets are optional.
@@ -135,6 +141,7 @@ The proofs are about keeping track of quantities and their sources. **The figure
 
 **Of quantities.**
 - Making one from a reading below −273.15 `degC` fails with `out_of_range`, even if it's one of several in an average. That `measure` and `average` pass their readings on to that check is only tested.
+- Choosing `degC` as the unit to report the sum or the difference of two readings in `degC`, whether measured or averaged, fails with `not_a_temperature`. The rule for longer calculations, and that all three calls pass the refusal on, are only tested.
 - A derived quantity's value is its operation's result on its operands' values, by the same formula that a simulation uses.
 - A derived quantity has exactly the sources of its operands. In a sum a source's two contributions are added, and in a difference they're subtracted.
 - A simulation repeats a quantity's recipe. That has exactly the sources that the estimate counts, and each step comes after those that it uses.

@@ -168,6 +168,7 @@ fn create(
 
 fn new_source(handle: Handle, call: protocol.Measure) -> Quantity {
   claim if units.is_celsius(call.unit) and call.value < -273.15 { fails :out_of_range }
+  claim if units.is_celsius(call.unit) and succeeds { units.is_celsius_reading(result) }
 
   unit = units.parse(call.unit)
   source = Source {
@@ -178,7 +179,7 @@ fn new_source(handle: Handle, call: protocol.Measure) -> Quantity {
     dof: call.dof,
   }
 
-  quantity.measure(handle, source, unit.dimension)
+  quantity.measure(handle, source, unit.dimension, unit.has_offset())
 }
 
 fn standard_uncertainty(call: protocol.Measure) -> F64 {
@@ -191,6 +192,8 @@ fn new_average(handle: Handle, call: protocol.Average) -> Quantity {
     fails :out_of_range
   }
 
+  claim if units.is_celsius(call.unit) and succeeds { units.is_celsius_reading(result) }
+
   unit = units.parse(call.unit)
   for reading in call.readings { unit.check_reading(reading) }
 
@@ -202,7 +205,7 @@ fn new_average(handle: Handle, call: protocol.Average) -> Quantity {
     dof: F64(call.readings.size - 1),
   }
 
-  quantity.measure(handle, source, unit.dimension)
+  quantity.measure(handle, source, unit.dimension, unit.has_offset())
 }
 
 fn run_binary(edit bench: Bench, operation: Binary, call: protocol.Operands) -> OneHandle {
@@ -257,24 +260,6 @@ fn check_memory(bytes: Int = 0) {
 fn check_memory_for_breakdown(held: Quantity) {
   bytes = held.contributions.size * memory.per_source
   if bytes > memory.small_reply { check_memory(bytes) }
-}
-
-// **Temperatures.** Neither the sum nor the difference of two readings in degC is reported in degC.
-pub fn refuses_two_readings(
-  first: protocol.Measure,
-  second: protocol.Measure,
-  operation: Binary,
-  unit: Text,
-) -> Bool {
-  proved require units.is_celsius(first.unit), units.is_celsius(second.unit), units.is_celsius(unit)
-  require operation is :add | :subtract
-
-  claim if succeeds { result }
-
-  (left, right) = (new_source(Handle(1), first), new_source(Handle(2), second))
-  combined = quantity.combine(Handle(3), operation, left, right)
-  _ = units.for_report(combined, unit) catch reason { return reason is :not_a_temperature }
-  false
 }
 
 // The terms that the claims above use.

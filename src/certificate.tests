@@ -177,7 +177,7 @@ test "a temperature is certified on either scale, in the request's spelling" {
   })
 }
 
-test "a temperature minus itself is zero in degC, though other differences are shifted" {
+test "a temperature minus itself is zero in degC, though other differences are refused" {
   with_server(() => {
     (room, nominal) = (measure("a", 20.1, 0.05, "degC"), measure("a", 20.1, 0.0, "degC"))
     expect call("a", "publish", "'name':'room','handle':{room}") == `{}`
@@ -191,7 +191,7 @@ test "a temperature minus itself is zero in degC, though other differences are s
 
     deviation = combine("a", "subtract", room, nominal)
     expect certify("a", deviation, "K").statement == "(0.00 ± 0.10) K"
-    expect certify("a", deviation, "degC").statement == "(-273.15 ± 0.10) degC"
+    expect call("a", "certify", "'handle':{deviation},'unit':'degC'") == "not_a_temperature"
   })
 }
 

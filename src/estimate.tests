@@ -54,3 +54,34 @@ test "a temperature is reported in degC, even if a sum or a difference led to it
     expect statement_of(measure("a", 4.2, 0.01, "K"), "degC") == "(-268.950 ± 0.020) degC"
   })
 }
+
+test "a temperature has to rise by more than half a degree, and by less than one and a half" {
+  with_server(() => {
+    ice = measure("a", 0.0, 0.0, "degC")
+    for (factor, expected) in [
+      (0.5, "not_a_temperature"),
+      (0.500000001, "(-136.57 ± 0.10) degC"),
+      (1.499999999, "(136.57 ± 0.10) degC"),
+      (1.5, "not_a_temperature"),
+    ] {
+      scaled = combine("a", "multiply", ice, measure("a", factor, 0.0, "1"))
+      corrected = combine("a", "add", scaled, measure("a", 0.0, 0.05, "K"))
+      expect statement_of(corrected, "degC") == expected
+    }
+  })
+}
+
+test "a rise that isn't finite only stops a report in degC, and one of zero stays zero" {
+  with_server(() => {
+    (ice, kelvin) = (measure("a", 0.0, 0.0, "degC"), measure("a", 1.0, 0.0, "K"))
+    for (other, expected) in [
+      (measure("a", 273.15, 0.0, "K"), "not_a_temperature"),
+      (measure("a", 0.0, 0.0, "degC"), "(0 ± 0) degC"),
+    ] {
+      zero = combine("a", "multiply", combine("a", "subtract", ice, other), kelvin)
+      total = combine("a", "add", ice, create("a", "sqrt", "'handle':{zero}"))
+      expect statement_of(total, "K") == "(273.15 ± 0) K"
+      expect statement_of(total, "degC") == expected
+    }
+  })
+}

@@ -13,6 +13,9 @@ pub type Quantity {
   // For each source, how far the value moves when that source is one standard uncertainty too high.
   // The sign is what lets shared errors cancel.
   pub readonly contributions: Map<Handle, F64>,
+  // How far the value would rise, to first order, if every degC reading behind it rose by a degree.
+  // It's none if there's no such reading. It may not be finite, since it never refuses arithmetic.
+  pub readonly celsius_rise: F64?,
   // A step appears once however often it's used.
   pub readonly recipe: Recipe,
   pub readonly last_step: Handle,
@@ -28,7 +31,12 @@ pub type Quantity {
 
 // Creates a new source of error, which is independent of all others and is known by `id`. With no
 // uncertainty it's an exact constant.
-pub fn measure(id: Handle, source: Source, dimension: Dimension) -> Quantity {
+pub fn measure(
+  id: Handle,
+  source: Source,
+  dimension: Dimension,
+  is_celsius: Bool = false,
+) -> Quantity {
   require source.value.is_finite(), source.uncertainty.is_finite()
 
   claim succeeds == (source.uncertainty >= 0.0)
@@ -52,7 +60,8 @@ pub fn measure(id: Handle, source: Source, dimension: Dimension) -> Quantity {
     recipe[id] = :source(Frozen.of(source))
   }
 
-  Quantity { value: source.value, dimension, contributions, recipe, last_step: id }
+  celsius_rise = if is_celsius { 1.0 } else { none }
+  Quantity { value: source.value, dimension, contributions, celsius_rise, recipe, last_step: id }
 }
 
 pub fn combine(id: Handle, operation: Binary, left: Quantity, right: Quantity) -> Quantity {
@@ -127,9 +136,16 @@ pub fn combine(id: Handle, operation: Binary, left: Quantity, right: Quantity) -
     )
   }
 
+  celsius_rise = if left.celsius_rise is none and right.celsius_rise is none {
+    none
+  } else {
+    (left_rise, right_rise) = (left.celsius_rise else 0.0, right.celsius_rise else 0.0)
+    operation.error(left.value, right.value, left_rise, right_rise)
+  }
+
   step = Step.binary(operation, left.last_step, right.last_step)
   recipe = recipes.with_step(recipes.merged(left.recipe, right.recipe), id, step)
-  Quantity { value, dimension, contributions, recipe, last_step: id }
+  Quantity { value, dimension, contributions, celsius_rise, recipe, last_step: id }
 }
 
 pub fn apply(id: Handle, function: Unary, operand: Quantity) -> Quantity {
@@ -155,8 +171,15 @@ pub fn apply(id: Handle, function: Unary, operand: Quantity) -> Quantity {
     contributions[source] = finite(function.error(operand.value, contribution))
   }
 
+  // If the operand doesn't move then nor does the result, even at the root of an exact zero.
+  celsius_rise = operand.celsius_rise.map(rise => if rise == 0.0 {
+    0.0
+  } else {
+    function.error(operand.value, rise)
+  })
+
   recipe = recipes.with_step(operand.recipe, id, :unary(function, operand.last_step))
-  Quantity { value, dimension, contributions, recipe, last_step: id }
+  Quantity { value, dimension, contributions, celsius_rise, recipe, last_step: id }
 }
 
 fn finite(number: F64) -> F64 {

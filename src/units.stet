@@ -2,8 +2,10 @@
 // the way out, so the arithmetic only has to know dimensions.
 import ./dimension { Dimension, Exponent, dimensionless }
 import ./exact
+import ./handles { Handle }
 import ./quantity { Quantity }
 import ./refusal { Refusal }
+import ./steps { Binary }
 
 // One of this unit is `factor` × 10^`decades` base units. The power of ten is kept apart so that a
 // prefix only moves the decimal point, and 100.00012 g reads back with the same digits.
@@ -105,6 +107,10 @@ pub fn parse(text: Str) -> Unit {
 
 pub spec fn is_celsius(symbol: Str) -> Bool { symbol == "degC" or symbol == "°C" }
 
+pub spec fn is_celsius_reading(quantity: Quantity) -> Bool {
+  quantity.dimension == celsius.dimension and quantity.celsius_rise is some(rise) and rise == 1.0
+}
+
 // Returns the symbol and the unit to report a quantity in, which is its base unit by default.
 pub fn for_report(quantity: Quantity, requested: Text?) -> (Text, Unit) {
   symbol = requested else quantity.dimension.symbol()
@@ -113,8 +119,19 @@ pub fn for_report(quantity: Quantity, requested: Text?) -> (Text, Unit) {
 
   // A quantity minus itself has to be zero, and an offset would make it -273.15 degC.
   if quantity.is_self_difference() { return (symbol, Unit { ..unit, offset: 0.0 }) }
+  if unit.has_offset() and not is_temperature(quantity) { fail Refusal.not_a_temperature }
   (symbol, unit)
 }
+
+// Each reading in degC brought an offset, and a report takes just one away. That suits a result
+// that rises as its readings do, but not their sum or their difference.
+fn is_temperature(quantity: Quantity) -> Bool {
+  rise = quantity.celsius_rise else return true
+  0.5 < rise < 1.5
+}
+
+// Only degC has one.
+pub fn Unit.has_offset(self) -> Bool { @offset != 0.0 }
 
 // `term` is a symbol with an optional exponent, such as cm^3. A `sign` of -1 divides by it.
 fn Unit.multiply_by(edit self, term: Str, sign: Int) {
@@ -132,7 +149,7 @@ fn Unit.multiply_by(edit self, term: Str, sign: Int) {
 
 // Refuses a reading that's below absolute zero. One in kelvin may be a negative correction.
 pub fn Unit.check_reading(self, reading: F64) {
-  if @offset != 0.0 and reading < -@offset { fail Refusal.out_of_range }
+  if @has_offset() and reading < -@offset { fail Refusal.out_of_range }
 }
 
 pub fn Unit.value_to_base(self, reading: F64) -> F64 {
@@ -168,4 +185,23 @@ fn move_point(number: F64, decades: Int) -> F64 {
 pub fn check_range(product: F64) -> F64 {
   if product == 0.0 or not product.is_finite() { fail Refusal.out_of_range }
   product
+}
+
+// **Temperatures.** Neither the sum nor the difference of two readings in degC is reported in degC.
+pub fn refuses_two_readings(
+  id: Handle,
+  operation: Binary,
+  left: Quantity,
+  right: Quantity,
+  symbol: Text,
+) -> Bool {
+  proved require is_celsius_reading(left), is_celsius_reading(right), is_celsius(symbol)
+  require operation is :add or (operation is :subtract and left.last_step != right.last_step)
+  require not left.recipe.has(id), not right.recipe.has(id)
+
+  claim if succeeds { result }
+
+  combined = quantity.combine(id, operation, left, right)
+  _ = for_report(combined, symbol) catch reason { return reason is :not_a_temperature }
+  false
 }
