@@ -109,6 +109,26 @@ test "a plain measurement's statement is rounded from the digits that it shows" 
   })
 }
 
+test "a half that a calculation or a unit left a little short still goes away from zero" {
+  with_server(() => {
+    reference = measure("a", 100.0, 0.00002, "g")
+    weight = combine("a", "add", reference, measure("a", 0.245, 0.05, "mg"))
+    excess = certify("a", combine("a", "subtract", weight, reference), "mg")
+    expect excess.statement == "(0.25 ± 0.10) mg" and excess.value < 0.245
+
+    room = combine("a", "add", measure("a", 20.11, 0.05, "degC"), measure("a", 0.025, 0.0, "K"))
+    expect certify("a", room, "degC").statement == "(20.14 ± 0.10) degC"
+
+    for (value, uncertainty, unit, expected) in [
+      (-0.605, 0.05, "lb", "(-0.61 ± 0.10) lb"),
+      (20.1349999, 0.05, "degC", "(20.13 ± 0.10) degC"),
+      (1000.0000014999, 0.000005, "g", "(1000.000001 ± 0.000010) g"),
+    ] {
+      expect certify("a", measure("a", value, uncertainty, unit), unit).statement == expected
+    }
+  })
+}
+
 test "two readings have one degree of freedom, and equal ones are exact" {
   with_server(() => {
     pair = create("a", "average", "'readings':[1000.000012,1000.000016],'unit':'g'")
