@@ -59,6 +59,14 @@ fn Figure.round_up(self) -> Figure {
 
 // Rounds to a multiple of 10^`place`, with halves away from zero.
 fn Figure.round_to(self, place: Int) -> Figure {
+  // **Halves.** Its size goes down by at most 0.499999 of that place, or up by less than 0.500001.
+  claim if @exponent < place {
+    result.exponent == place
+      and -500_001 * 10.power(place - @exponent)
+        < 1_000_000 * (@digits.abs() - result.digits.abs() * 10.power(place - @exponent))
+        <= 499_999 * 10.power(place - @exponent)
+  }
+
   if @exponent >= place { return self }
 
   var tenths = @digits.abs()

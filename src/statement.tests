@@ -55,6 +55,13 @@ test "a statement's figures are those that exact arithmetic gives" (
   check_statement(F64.from_decimal(-value_digits, exponent), expanded)
 }
 
+// The statement's last place is 1e9 of the value's last digit, so a millionth of it is 1,000.
+test "so are those of a value that's close to a half" (whole: u16, exponent: i8) {
+  digits = Int(whole) * 1_000_000_000 + 500_000_000 - each(-1, 0, 1, 999, 1000, 1001)
+  value = F64.from_decimal(each(1, -1) * digits, exponent)
+  check_statement(value, F64.from_decimal(25, Int(exponent) + 9))
+}
+
 fn check_statement(value: F64, expanded: F64) {
   [shown_value, shown] = of(value, expanded, "1")
       .trim_chars(ascii_set("()"))
@@ -64,7 +71,12 @@ fn check_statement(value: F64, expanded: F64) {
 
   place = Integer.from_int(10).pow(shown.decimal().size - 2)
   expect shown.div_rounded(place, :floor)?.mul(place) == shown
-  expect exactly(value.without_exponent()).div_rounded(place, :half_up)?.mul(place) == shown_value
+
+  // The value's size goes down by at most 0.499999 of that place, or up by less than 0.500001.
+  size = if value < 0.0 { shown_value.mul_int(-1) } else { shown_value }
+  expect size.div_rounded(place, :floor)?.mul(place) == size
+  lost = exactly(value.abs().without_exponent()).sub(size).mul_int(1_000_000)
+  expect lost.compare(place.mul_int(499_999)) <= 0 and lost.compare(place.mul_int(-500_001)) > 0
 
   actual = exactly(expanded.without_exponent())
   expect actual.sub(shown).mul_int(1_000_000_000).compare(shown) < 0
