@@ -107,6 +107,7 @@ Every request has an integer `id` and an `op`. Its reply has the same `id`, and 
   - `k` is Student's two-sided factor for that coverage and `dof`, to the nearest 0.01, and `expanded` is `k` times the uncertainty.
   - `statement` has `expanded` rounded up to two significant digits, and the value rounded to the same place, with halves away from zero. With no uncertainty, it has the whole value and `± 0`.
   - Rounding `dof` down or `expanded` up ignores a miss of under one part in a billion.
+  - In a statement, a value that falls short of a half by under a millionth of the last place counts as a half. `value` itself doesn't change. So a value that really is that close is rounded away from zero too, and a half can still go down if a float's rounding took more than that, as it may when the last place is beyond about the tenth digit of a number in the calculation.
 - **Simulating.** `trials` is a million by default. `low` and `high` enclose the middle 95%. `agrees` means that the mean and the uncertainty both match the estimate to within 5% of its uncertainty. The same calculation, `trials` and `seed` give the same report. Keep your sending side open until it arrives, since closing it cancels your simulations.
 - **Checking a certificate.** With a `coverage`, `simulate` checks that certificate, and draws each normal source that has a finite `dof` from Student's t. `expanded` is the certificate's, and `covered` is the fraction of trials within value ± `expanded`. `agrees` then means that 1 − `covered` is at most 1.2 × (1 − `coverage`). Without a `coverage`, degrees of freedom are ignored.
 - **Units** are written like `g/cm^3` or `kg*m/s^2`. `g m s A K mol cd L Hz N Pa bar J W V ohm` take the prefixes `p n u µ m c d h k M G`, and `1 % ppm t ct lb oz ozt min h` take none. `degC` and `°C` stand alone, and get `unknown_unit` with a prefix, an exponent or another unit, so write a coefficient as `ppm/K`.
@@ -150,7 +151,7 @@ The proofs are about keeping track of quantities and their sources. **The figure
 
 **Of certificates.**
 - A certificate has exactly the value and uncertainty that an estimate gives for the same handle and unit. Asking for one leaves the bench exactly as it was, and working it out can't touch anything that benches share.
-- Rounding `expanded` up gives two significant digits. It never loses as much as one part in a billion, or adds as much as 1 in the last digit. Getting the digits from the float, rounding the value and writing the statement are only tested.
+- Rounding `expanded` up gives two significant digits. It never loses as much as one part in a billion, or adds as much as 1 in the last digit. Rounding the value takes at most 0.499999 of the last place from its size, and adds less than 0.500001. Getting the digits from the float, the value's sign and writing the statement are only tested.
 - A source that has canceled doesn't affect `dof`. Just one case is proved: the formula gives an infinite `dof` if every source with a finite one contributes exactly 0. Rounding can leave a trace of a source, as in a × b / b, and that trace still counts.
 
 **Of simulations.**

@@ -57,7 +57,8 @@ fn Figure.round_up(self) -> Figure {
   }
 }
 
-// Rounds to a multiple of 10^`place`, with halves away from zero.
+// Rounds to a multiple of 10^`place`, with halves away from zero. A calculation can leave a half a
+// little short, so the size is first rounded up to a millionth of that place.
 fn Figure.round_to(self, place: Int) -> Figure {
   // **Halves.** Its size goes down by at most 0.499999 of that place, or up by less than 0.500001.
   claim if @exponent < place {
@@ -69,9 +70,16 @@ fn Figure.round_to(self, place: Int) -> Figure {
 
   if @exponent >= place { return self }
 
-  var tenths = @digits.abs()
-  for _ in @exponent..place - 1 { tenths /= 10 }
-  Figure { digits: @digits.sign() * ((tenths + 5) / 10), exponent: place }
+  var millionths = 1_000_000 * i128(@digits.abs())
+  for dropped in 0..place - @exponent {
+    invariant (millionths - 1) * 10.power(dropped)
+      < 1_000_000 * @digits.abs()
+      <= millionths * 10.power(dropped)
+
+    millionths = (millionths + 9) / 10
+  }
+
+  Figure { digits: @digits.sign() * Int((millionths + 500_000) / 1_000_000), exponent: place }
 }
 
 // Writes every digit down to 10^`place`, with no exponent.
