@@ -194,6 +194,17 @@ test "a skewed quantity's certificate covers too little" {
   })
 }
 
+test "a reference and its weighings that both cancel agree" {
+  with_server(() => {
+    reference = measure("a", 100.0, 0.00002, "g")
+    weighings = create("a", "average", "'readings':[0.21,0.25],'unit':'mg'")
+    excess = combine("a", "subtract", combine("a", "add", reference, weighings), reference)
+    nothing = combine("a", "subtract", excess, weighings)
+    expect report_on(nothing, "'unit':'mg'").agrees
+    expect report_on(nothing, "'coverage':0.999").agrees
+  })
+}
+
 test "a certificate that would be refused isn't simulated" {
   with_server(() => {
     vague = measure("a", 0.0, 1e308, "1")

@@ -260,3 +260,14 @@ test "a certificate's check doesn't depend on where its turns ended" {
   expect sample(with_steps(101), 29_999, coverage: 0.9)
     == sample(with_steps(1), 29_999, coverage: 0.9)
 }
+
+test "huge trials don't excuse the misses of ordinary ones" {
+  (function, value, uncertainty, coverage, expected) = each(
+    (Unary.exp, 0.0, 40.0, 0.6827, 0.537),
+    (Unary.power(99), 1.0, 0.5, 0.6827, 0.532),
+    (Unary.exp, 0.0, 100.0, 0.8, 0.519),
+  )
+  report = sample(apply(function, measure(value, uncertainty)), 1_000_000, coverage: coverage)
+  expect report.covered is some(covered) and covered.is_near(expected, 0.002)
+  expect not report.agrees
+}
