@@ -271,3 +271,26 @@ test "huge trials don't excuse the misses of ordinary ones" {
   expect report.covered is some(covered) and covered.is_near(expected, 0.002)
   expect not report.agrees
 }
+
+// With a `width` of 255, the results span hundreds of powers of ten.
+fn widely_spread(is_exponential: Bool, width: u8) -> Quantity {
+  if is_exponential { return apply(:exp, measure(0.0, (F64(width) + 1.0) / 2.5)) }
+  apply(:power(99), measure(1.0, (F64(width) + 1.0) / 100.0))
+}
+
+test "the trials that are covered are those inside the interval, however widely they're spread" (
+  is_exponential: Bool,
+  width: u8,
+  seed: Int,
+) {
+  subject = widely_spread(is_exponential, width)
+  report = sample(subject, 10_000, seed, coverage: 0.6827)
+  expanded = report.expanded else panic("a certificate was checked")
+
+  var one = Trial.new(subject), rng = random.stream(seed, 0), inside = 0
+  for _ in 0..10_000 {
+    if one.run(edit rng).is_near(subject.value, expanded) { inside += 1 }
+  }
+
+  expect report.covered == F64(inside) / 10_000.0
+}
