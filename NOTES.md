@@ -21,6 +21,7 @@ None.
 15. A temperature has exactly the same uncertainty, breakdown, `dof` and `expanded` in `degC` as in `K`. With the same seed, its simulation has the same verdict and `covered`.
 16. `degC` makes no difference to a bench that never meets it.
 17. Of two readings in `degC`, neither their sum nor their difference is ever reported as a temperature in `degC`.
+18. A trial that's outside the interval, by more than its own rounding and the estimate's can explain, is never counted as covered.
 
 ## Other rules
 - Numbers are 64-bit floats, so a value has about 16 digits. A result that's too small for one fades to zero, and its simulation then agrees. One that overflows is refused.
@@ -41,8 +42,8 @@ None.
 - Nothing survives a restart, so reference weights have to be published again.
 - A published name outlives its publisher's connection, and has to be withdrawn before it's used again. Withdrawing it leaves open handles alone.
 - A simulation fails if any step of any trial has no finite value, even a step that would cancel later.
-- A simulation with no `coverage` agrees when its mean and its standard deviation are each off by at most 5% of the estimated uncertainty. The verdict also allows for floating-point rounding, by one last bit of each step that has a source behind it. The allowance is enough for nine trials in ten, so a calculation whose rare trials round far worse may disagree even though its errors cancel. Its 95% interval is averaged over batches of 10,000 to 19,999 trials.
-- A trial is `covered` if it misses the interval by no more than its batch's allowance for rounding, or by no more than one last bit of each of its own steps. So the rare, huge draws of a Student's t don't count against errors that cancel.
+- A simulation with no `coverage` agrees when its mean and its standard deviation are each off by at most 5% of the estimated uncertainty. The verdict also allows for floating-point rounding, by one last bit of each step that has a source behind it, and in a power, of each multiplication. The allowance is enough for nine trials in ten, so a calculation whose rare trials round far worse may disagree even though its errors cancel. Its 95% interval is averaged over batches of 10,000 to 19,999 trials.
+- A trial is `covered` if it misses the interval by no more than its own rounding or the estimate's, whichever is larger. So the rare, huge draws of a Student's t don't count against errors that cancel, and don't excuse any other trial.
 - A certificate isn't widened to pass its check, and the verdict isn't eased, so with few readings a sound certificate may disagree.
 - A simulation with `coverage` is refused at once if its certificate would be.
 - Running simulations share the processors equally, by their steps.

@@ -175,5 +175,5 @@ The proofs about recipes rest on no handle being used twice. The counter is prov
 - `talk`, `protocol` and `calls` read a request and carry it out.
 - `quantity`, `recipes`, `steps`, `dimension` and `units` do the arithmetic, and `estimate` reports it.
 - `readings` averages readings. It and `units` use `exact` to work on a number's decimal digits. `certificate` takes its factor from `student`, and its line from `statement`.
-- `trial` and `simulation` do the sampling. `board` and `jobs` run it in the background.
+- `trial` and `simulation` do the sampling, and allow for `rounding`. `board` and `jobs` run it in the background.
 - `bench` holds one connection's quantities, and `catalog` the published ones, each within a `quota`. `memory` says whether the process has room for more.

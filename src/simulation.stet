@@ -7,6 +7,7 @@ import sorted
 import ./certificate
 import ./numbers
 import ./quantity { Quantity }
+import ./rounding { Rounding }
 import ./student { Coverage }
 import ./trial { Trial }
 import ./units { Unit }
@@ -89,11 +90,12 @@ pub fn Plan.is_complete(self, progress: Progress) -> Bool { progress.tally.trial
 pub fn Plan.take_turn(self, before: Progress) -> Progress {
   quantity: Quantity = @quantity
   var progress = before, trial = Trial.new(quantity)
+  rounding = Rounding.new(trial)
   var trials_left = steps_per_turn.ceil_div(quantity.recipe.size)
   while trials_left > 0 and not @is_complete(progress) {
     var batch = progress.unfinished.take() else @next_batch(progress.tally)
     count = min(trials_left, batch.trials_left())
-    batch.run(edit trial, count, quantity.value, @interval)
+    batch.run(edit trial, rounding, count, quantity.value, @interval)
     trials_left -= count
     if batch.trials_left() == 0 {
       progress.tally.merge(batch.tally())
@@ -147,36 +149,53 @@ type Tally {
   missed: Int = 0,  // how many fell outside the certificate's interval
 }
 
-// `offsets` has how far each trial so far fell from the estimated value. `misses` has how far
-// beyond the certificate's interval each one fell, if that's more than its own rounding explains.
+// `offsets` has how far each trial so far fell from the estimated value. `missed` counts those that
+// fell outside the certificate's interval by more than their own rounding and the estimate's.
 type Batch {
   size: Int,
   rng: random.Rng,
   offsets: List<F64> = [],
   roundings: List<F64> = [],
-  misses: List<F64> = [],
+  missed: Int = 0,
 }
 
 fn Batch.trials_left(self) -> Int { @size - @offsets.size }
 
 // There are two loops, each with its trial inlined, so that a simulation with no certificate
 // doesn't pay for checking one.
-fn Batch.run(edit self, edit trial: Trial, count: Int, estimated: F64, interval: Interval?) {
+fn Batch.run(
+  edit self,
+  edit trial: Trial,
+  rounding: Rounding,
+  count: Int,
+  estimated: F64,
+  interval: Interval?,
+) {
   if interval is some(promised) {
     for _ in 0..count {
-      miss = @add_trial(edit trial, estimated, uses_dof: true).abs() - promised.half_width
-      if miss > 0.0 and miss > (trial.rounding() else 0.0) { @misses.push(miss) }
+      miss = @add_trial(edit trial, rounding, estimated, uses_dof: true).abs() - promised.half_width
+
+      // A step is rounded by about half of what it's allowed, so the larger of these covers both.
+      if miss > rounding.of_estimate and miss > (rounding.of_trial(trial) else 0.0) { @missed += 1 }
     }
   } else {
-    for _ in 0..count { _ = @add_trial(edit trial, estimated, uses_dof: false) }
+    for _ in 0..count {
+      _ = @add_trial(edit trial, rounding, estimated, uses_dof: false)
+    }
   }
 }
 
 // Returns the trial's offset.
-inline fn Batch.add_trial(edit self, edit trial: Trial, estimated: F64, uses_dof: Bool) -> F64 {
+inline fn Batch.add_trial(
+  edit self,
+  edit trial: Trial,
+  rounding: Rounding,
+  estimated: F64,
+  uses_dof: Bool,
+) -> F64 {
   offset = trial.run(edit @rng, uses_dof) - estimated
   @offsets.push(offset)
-  if @offsets.size <= rounding_samples and trial.rounding() is some(found) {
+  if @offsets.size <= rounding_samples and rounding.of_trial(trial) is some(found) {
     @roundings.push(found)
   }
 
@@ -189,10 +208,7 @@ fn Batch.tally(self) -> Tally {
   some([low, high]) = sorted.quantiles(@offsets, [unbiased(0.025, @size), unbiased(0.975, @size)])
     else panic("the difference of two finite numbers isn't NaN")
   rounding = sorted.quantiles(@roundings, [rounding_coverage])?.first() else 0.0
-
-  // The estimate was rounded too, perhaps by more than a trial whose draws were small.
-  missed = @misses.count(miss => miss > rounding)
-  Tally { batches: 1, trials: @size, mean, spread, low, high, rounding, missed }
+  Tally { batches: 1, trials: @size, mean, spread, low, high, rounding, missed: @missed }
 }
 
 // On average, the kth of n sorted draws has k / (n + 1) of the distribution below it. `quantiles`

@@ -161,7 +161,7 @@ test "a report doesn't depend on where its turns ended" {
 fn rounding_of(subject: Quantity) -> F64? {
   var one = Trial.new(subject), rng = random.new(1)
   _ = one.run(edit rng)
-  (try one.rounding()) / F64.epsilon()
+  (try Rounding.new(one).of_trial(one)) / F64.epsilon()
 }
 
 test "each step is allowed an error in its last bit, scaled by its effect on the result" {
@@ -293,4 +293,11 @@ test "the trials that are covered are those inside the interval, however widely 
   }
 
   expect report.covered == F64(inside) / 10_000.0
+}
+
+test "every trial is covered when high powers cancel, even as they fade to zero" {
+  x = each(measure(1.0, 0.5), measure(0.0, 0.001))
+  product = combine(:multiply, apply(:power(49), x), apply(:power(50), x))
+  report = sample(combine(:subtract, apply(:power(99), x), product), 20_000, coverage: 0.6827)
+  expect report.uncertainty > 0.0 and report.covered == 1.0
 }

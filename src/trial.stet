@@ -8,7 +8,11 @@ import ./refusal { Refusal }
 import ./steps { Step }
 
 // A quantity's recipe with its operands as positions, and each step's value in the latest trial.
-pub type Trial { steps: List<Step<Int>>, values: List<F64>, result_at: Int }
+pub type Trial {
+  pub readonly steps: List<Step<Int>>,
+  pub readonly values: List<F64>,
+  pub readonly result_at: Int,
+}
   claim @values.size == @steps.size and 0 <= @result_at < @steps.size
   claim every at, step in @steps {
     match step {
@@ -95,44 +99,4 @@ spec fn is_worked_out(step: Step<Int>, values: [F64], at: Int) -> Bool {
     :unary(function, operand) => values[at] == function.value(values[operand])
     :binary(operation, left, right) => values[at] == operation.value(values[left], values[right])
   }
-}
-
-// How far floating-point rounding may have moved the latest result, to first order. It works back
-// from the result to find how much each step matters, and allows each an error in its last bit.
-// Returns none if the result is infinitely sensitive to some step.
-pub fn Trial.rounding(self) -> F64? {
-  varies = @varying_steps()
-  var weights = List.filled(@steps.size, 0.0), total = 0.0
-  weights[@result_at] = F64.epsilon()
-  for at, step in reverse @steps {
-    if not varies[at] { continue }  // It's rounded just as it was in the estimate.
-
-    weight = weights[at]
-    total += (weight * @values[at]).abs()
-    match step {
-      :constant(_) | :source(_) => {}
-      :unary(function, operand) => weights[operand] += function.error(@values[operand], weight)
-      :binary(operation, left, right) => {
-        weights[left] += operation.error(@values[left], @values[right], weight, 0.0)
-        weights[right] += operation.error(@values[left], @values[right], 0.0, weight)
-      }
-    }
-  }
-
-  if total.is_finite() { total } else { none }
-}
-
-// For each step, whether it has a source behind it.
-fn Trial.varying_steps(self) -> List<Bool> {
-  var varies = List<Bool>()
-  for step in @steps {
-    varies.push(match step {
-      :constant(_) => false
-      :source(_) => true
-      :unary(_, operand) => varies[operand]
-      :binary(_, left, right) => varies[left] or varies[right]
-    })
-  }
-
-  varies
 }

@@ -117,7 +117,8 @@ fn check_large_replies() {
   harness.stop_server(server)
 }
 
-// These simulations have the largest batches, and keep a record of each trial, since all miss.
+// These simulations have the largest batches, and work out the rounding of each trial, since all
+// miss.
 fn check_large_simulations() {
   (server, port) = start_small_server()
   var first = Client.new(port), benches = List<Client>()
