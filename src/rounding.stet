@@ -1,12 +1,13 @@
 // How far floating-point rounding may have moved a result, to first order. A simulation allows for
 // that, or errors that cancel to exactly zero would seldom be confirmed.
-import ./steps { Source, Step }
+import ./steps { Source, Step, trace_fraction }
 import ./trial { Trial }
 
 // What the trials of one quantity have in common.
 pub type Rounding {
   varies: List<Bool>,  // for each step, whether it has a source behind it
-  pub readonly of_estimate: F64 = 0.0,
+  estimate_weights: List<F64>,
+  pub readonly of_estimate: F64,
 }
 
 pub fn Rounding.new(trial: Trial) -> Rounding {
@@ -27,21 +28,32 @@ pub fn Rounding.new(trial: Trial) -> Rounding {
     values.push(value)
   }
 
-  var rounding = Rounding { varies }
-  rounding.of_estimate = rounding.of_values(trial, values) else 0.0
-  rounding
+  estimate_weights = weigh_steps(trial, values)
+  var total = 0.0
+  for at, weight in estimate_weights {
+    if varies[at] { total += step_rounding(trial.steps[at], values[at], weight) }
+  }
+
+  Rounding { varies, estimate_weights, of_estimate: if total.is_finite() { total } else { 0.0 } }
 }
 
 // The latest trial's own rounding. It's none if the result is infinitely sensitive to some step.
-pub fn Rounding.of_trial(self, trial: Trial) -> F64? { @of_values(trial, trial.values) }
-
-fn Rounding.of_values(self, trial: Trial, values: [F64]) -> F64? {
-  var total = 0.0
-  for at, weight in weigh_steps(trial, values) {
-    // A constant is rounded in a trial just as it was in the estimate.
-    if @varies[at] { total += step_rounding(trial.steps[at], values[at], weight) }
+pub fn Rounding.of_trial(self, trial: Trial) -> F64? {
+  var total = 0.0, from_constants = 0.0
+  for at, weight in weigh_steps(trial, trial.values) {
+    if @varies[at] {
+      total += step_rounding(trial.steps[at], trial.values[at], weight)
+    } else {
+      // A constant is rounded just as it was in the estimate, so only a change in its weight shows.
+      change = weight - @estimate_weights[at]
+      if change.is_finite() {
+        from_constants += step_rounding(trial.steps[at], trial.values[at], change)
+      }
+    }
   }
 
+  // Large constants that cancel could otherwise excuse any result.
+  total += min(from_constants, trace_fraction / F64.epsilon() * max(total, @of_estimate))
   if total.is_finite() { total } else { none }
 }
 

@@ -301,3 +301,26 @@ test "every trial is covered when high powers cancel, even as they fade to zero"
   report = sample(combine(:subtract, apply(:power(99), x), product), 20_000, coverage: 0.6827)
   expect report.uncertainty > 0.0 and report.covered == 1.0
 }
+
+// `subject` × (`large` + 0.1 − `large`) − `subject` × 0.1
+fn tenth_less_tenth(subject: Quantity, large: F64) -> Quantity {
+  tenth = combine(:subtract, measure(large + 0.1, 0.0), measure(large, 0.0))
+  combine(
+    :subtract,
+    combine(:multiply, subject, tenth),
+    combine(:multiply, subject, measure(0.1, 0.0)),
+  )
+}
+
+test "errors agree if they cancel but for the rounding of a constant" {
+  subject = each(measure(0.0, 1.0), apply(:exp, measure(0.0, 40.0)))
+  report = sample(tenth_less_tenth(subject, each(1.0, 1000.0)), 10_000, coverage: 0.999)
+  expect report.uncertainty > 0.0 and report.covered == 1.0
+}
+
+test "a factor made from large constants doesn't excuse a miss" {
+  nothing = combine(:subtract, measure(1e20, 0.0), measure(1e20, 0.0))
+  (skewed, one) = (apply(:exp, measure(0.0, 40.0)), combine(:add, nothing, measure(1.0, 0.0)))
+  expect sample(combine(:multiply, skewed, one), 10_000, coverage: 0.6827)
+    == sample(skewed, 10_000, coverage: 0.6827)
+}

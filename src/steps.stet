@@ -4,6 +4,9 @@ import ./dimension { Dimension, Exponent, dimensionless }
 import ./refusal { Refusal }
 import ./student
 
+// Where errors cancel, what's left is taken for rounding if it's under this fraction of them.
+pub const trace_fraction = 1e-12
+
 pub type Label = Text where it.size <= 200
 
 // Degrees of freedom, which say how well an uncertainty is itself known.
