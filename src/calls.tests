@@ -333,3 +333,37 @@ test "a result is reported in degC just if it rises with its readings when they'
 
   expect estimate.of(total, "K").value == total.value
 }
+
+// Ways to bring a quantity into a calculation, and take it out again.
+type Detour = times_and_over | over_and_times | added_and_subtracted(count: u8) | root_of_square
+
+fn Detour.build(self, start: Quantity, extra: Quantity) -> Quantity {
+  match self {
+    :times_and_over => binary(:divide, binary(:multiply, start, extra), extra)
+    :over_and_times => binary(:multiply, binary(:divide, start, extra), extra)
+    :added_and_subtracted(count) => {
+      var total = start
+      for operation in [Binary.add, :subtract] {
+        for _ in 0..=Int(count) { total = binary(operation, total, extra) }
+      }
+
+      total
+    }
+    :root_of_square => {
+      square = quantity.apply(Handles.next(), :power(2), binary(:multiply, start, extra))
+      binary(:divide, quantity.apply(Handles.next(), :sqrt, square), extra)
+    }
+  }
+}
+
+test "however a source cancels, it contributes exactly 0, and doesn't set dof" (
+  detour: Detour,
+  digits: u16,
+  exponent: i8,
+) with Handles = handles.Counter.new() {
+  values = [1, 7].map(step => F64.from_decimal(Int(digits) + step, exponent))
+  extra = new_average(Handles.next(), protocol.Average { readings: values, unit: "1" })
+  total = detour.build(constant_of(3.3, "1"), extra)
+  expect total.contributions.get(extra.last_step) == 0.0
+  expect certificate.of(total, none, 0.9545).dof is none
+}
