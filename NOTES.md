@@ -1,7 +1,7 @@
 # Notes
 
 ## Open questions
-None.
+- **Should a simulation agree when a real remainder was taken for a trace?** A × 1.0000000000001 − A is certified as `± 0`, though its trials vary by hundreds of times their rounding. Errors that cancel have to agree, but these don't quite cancel, so rule 18 is kept and the simulation disagrees.
 
 ## Rules that always hold
 1. A quantity minus itself is exactly zero, with zero uncertainty, even in `degC`.

@@ -102,6 +102,8 @@ Every request has an integer `id` and an `op`. Its reply has the same `id`, and 
 - **Averaging.** An `average` of n readings is one new normal source. Its value is their mean, its uncertainty is s/√n, where s is their sample standard deviation, and its `dof` is n − 1. Equal readings make an exact constant.
 - **Sharing.** A handle belongs to its connection, and goes with it. To use one reference weight on several benches, `publish` it once and `open` it on each.
 - **Estimating.** The uncertainty is to first order. A breakdown names each source by the handle that `measure` or `average` gave it, with its signed `contribution` and its `share` of the variance, and its `dof` if that's finite. Results are in SI base units unless you give a `unit`.
+  - When one operation cancels a source to under a trillionth of what each operand brings to the result, its contribution is exactly 0. It stays in the breakdown.
+  - So a real remainder that small is lost too: A × 1.0000000000001 − A is certified as `± 0`, and only a simulation shows the loss. And a trace of rounding stays, and can set `dof`, if it takes several operations to cancel a source that far.
 - **Certifying.** `value`, `uncertainty` and `unit` are the estimate's. `coverage` is 0.5 to 0.999, and 0.9545 by default.
   - `dof` comes from the sources' by the Welch–Satterthwaite formula, and is rounded down. It's `null` if it's infinite or over a million.
   - `k` is Student's two-sided factor for that coverage and `dof`, to the nearest 0.01, and `expanded` is `k` times the uncertainty.
@@ -144,7 +146,7 @@ The proofs are about keeping track of quantities and their sources. **The figure
 - Making one from a reading below −273.15 `degC` fails with `out_of_range`, even if it's one of several in an average. That `measure` and `average` pass their readings on to that check is only tested.
 - Choosing `degC` as the unit to report the sum or the difference of two readings in `degC`, whether measured or averaged, fails with `not_a_temperature`. The rule for longer calculations, and that all three calls pass the refusal on, are only tested.
 - A derived quantity's value is its operation's result on its operands' values, by the same formula that a simulation uses.
-- A derived quantity has exactly the sources of its operands. In a sum a source's two contributions are added, and in a difference they're subtracted.
+- A derived quantity has exactly the sources of its operands. In a sum a source's two contributions are added, and in a difference they're subtracted. If that leaves under a trillionth of each, the contribution is exactly 0. The same rule in products and quotients is only tested.
 - A simulation repeats a quantity's recipe. That has exactly the sources that the estimate counts, and each step comes after those that it uses.
 - A derived quantity's recipe keeps its operands' steps unchanged, provided that no handle number is used twice (see the next section).
 - A breakdown lists each of the quantity's sources once, with the label and `dof` that are in its recipe, and the largest contribution first.
@@ -152,7 +154,7 @@ The proofs are about keeping track of quantities and their sources. **The figure
 **Of certificates.**
 - A certificate has exactly the value and uncertainty that an estimate gives for the same handle and unit. Asking for one leaves the bench exactly as it was, and working it out can't touch anything that benches share.
 - Rounding `expanded` up gives two significant digits. It never loses as much as one part in a billion, or adds as much as 1 in the last digit. Rounding the value takes at most 0.499999 of the last place from its size, and adds less than 0.500001. Getting the digits from the float, the value's sign and writing the statement are only tested.
-- A source that has canceled doesn't affect `dof`. Just one case is proved: the formula gives an infinite `dof` if every source with a finite one contributes exactly 0. Rounding can leave a trace of a source, as in a × b / b, and that trace still counts.
+- A source that has canceled doesn't affect `dof`. Just one case is proved: the formula gives an infinite `dof` if every source with a finite one contributes exactly 0.
 
 **Of simulations.**
 - A trial runs exactly the recipe's steps, and each has one value in that trial. So a shared source has the same draw wherever it's used.

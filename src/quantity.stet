@@ -5,7 +5,7 @@ import ./handles { Handle }
 import ./numbers
 import ./recipes { Recipe, keeps_steps }
 import ./refusal { Refusal }
-import ./steps { Binary, Source, Step, Unary }
+import ./steps { Binary, Source, Step, Unary, without_trace }
 
 pub type Quantity {
   pub readonly value: F64,  // in SI base units
@@ -101,13 +101,21 @@ pub fn combine(id: Handle, operation: Binary, left: Quantity, right: Quantity) -
   // **Shared errors.** A source's two contributions add in a sum, and cancel in a difference.
   claim if succeeds and operation is :add {
     every source, total in result.contributions {
-      total == left.contribution(source) + right.contribution(source)
+      total == without_trace(
+        left.contribution(source) + right.contribution(source),
+        left.contribution(source),
+        right.contribution(source),
+      )
     }
   }
 
   claim if succeeds and operation is :subtract {
     every source, total in result.contributions {
-      total == left.contribution(source) - right.contribution(source)
+      total == without_trace(
+        left.contribution(source) - right.contribution(source),
+        left.contribution(source),
+        right.contribution(source),
+      )
     }
   }
 
@@ -123,19 +131,7 @@ pub fn combine(id: Handle, operation: Binary, left: Quantity, right: Quantity) -
 
   dimension = operation.dimension(left.dimension, right.dimension)
   value = finite(operation.value(left.value, right.value))
-
-  var contributions = Map<Handle, F64>()
-  for source in left.contributions.keys() + right.contributions.keys() {
-    contributions[source] = finite(
-      operation.error(
-        left.value,
-        right.value,
-        left.contribution(source),
-        right.contribution(source),
-      )
-    )
-  }
-
+  contributions = combine_contributions(operation, left, right)
   celsius_rise = if left.celsius_rise is none and right.celsius_rise is none {
     none
   } else {
@@ -146,6 +142,40 @@ pub fn combine(id: Handle, operation: Binary, left: Quantity, right: Quantity) -
   step = Step.binary(operation, left.last_step, right.last_step)
   recipe = recipes.with_step(recipes.merged(left.recipe, right.recipe), id, step)
   Quantity { value, dimension, contributions, celsius_rise, recipe, last_step: id }
+}
+
+fn combine_contributions(operation: Binary, left: Quantity, right: Quantity) -> Map<Handle, F64> {
+  claim if succeeds {
+    every source: Handle {
+      result.has(source) == (left.contributions.has(source) or right.contributions.has(source))
+    }
+  }
+
+  claim if succeeds {
+    every source, total in result {
+      total.is_finite()
+        and total == operation.contribution(
+          left.value,
+          right.value,
+          left.contribution(source),
+          right.contribution(source),
+        )
+    }
+  }
+
+  var contributions = Map<Handle, F64>()
+  for source in left.contributions.keys() + right.contributions.keys() {
+    contributions[source] = finite(
+      operation.contribution(
+        left.value,
+        right.value,
+        left.contribution(source),
+        right.contribution(source),
+      )
+    )
+  }
+
+  contributions
 }
 
 pub fn apply(id: Handle, function: Unary, operand: Quantity) -> Quantity {

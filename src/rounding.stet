@@ -1,6 +1,6 @@
 // How far floating-point rounding may have moved a result, to first order. A simulation allows for
 // that, or errors that cancel to exactly zero would seldom be confirmed.
-import ./steps { Source, Step, trace_fraction }
+import ./steps { Source, Step, trace_ratio }
 import ./trial { Trial }
 
 // What the trials of one quantity have in common.
@@ -53,7 +53,7 @@ pub fn Rounding.of_trial(self, trial: Trial) -> F64? {
   }
 
   // Large constants that cancel could otherwise excuse any result.
-  total += min(from_constants, trace_fraction / F64.epsilon() * max(total, @of_estimate))
+  total += min(from_constants, max(total, @of_estimate) / (F64.epsilon() * trace_ratio))
   if total.is_finite() { total } else { none }
 }
 

@@ -4,8 +4,8 @@ import ./dimension { Dimension, Exponent, dimensionless }
 import ./refusal { Refusal }
 import ./student
 
-// Where errors cancel, what's left is taken for rounding if it's under this fraction of them.
-pub const trace_fraction = 1e-12
+// Where errors cancel, what's left is taken for rounding if they're over this many times its size.
+pub const trace_ratio = 1e12
 
 pub type Label = Text where it.size <= 200
 
@@ -66,6 +66,36 @@ pub fn Binary.error(self, left: F64, right: F64, left_error: F64, right_error: F
     :multiply => left_error * right + left * right_error
     :divide => (left_error - left / right * right_error) / right  // This is exactly 0 for x / x.
   }
+}
+
+// A source's contribution to the result. It's `error`, but without the trace that rounding leaves
+// when what the two operands bring cancels.
+pub fn Binary.contribution(self, left: F64, right: F64, left_error: F64, right_error: F64) -> F64 {
+  claim result == 0.0 or identical(result, @error(left, right, left_error, right_error))
+  claim if self is :add and result.is_finite() {
+    result == without_trace(left_error + right_error, left_error, right_error)
+  }
+
+  claim if self is :subtract and result.is_finite() {
+    result == without_trace(left_error - right_error, left_error, right_error)
+  }
+
+  claim if self is :subtract and left_error == right_error and left_error.is_finite() {
+    result == 0.0
+  }
+
+  total = @error(left, right, left_error, right_error)
+  from_left = @error(left, right, left_error, 0.0)
+  from_right = @error(left, right, 0.0, right_error)
+  if is_trace_of(total, from_left) and is_trace_of(total, from_right) { 0.0 } else { total }
+}
+
+fn is_trace_of(remainder: F64, whole: F64) -> Bool { remainder.abs() * trace_ratio < whole.abs() }
+
+// The total, or exactly 0 if that's under a trillionth of each of its parts.
+pub spec fn without_trace(total: F64, first: F64, second: F64) -> F64 {
+  opaque
+  if total.abs() * 1e12 < first.abs() and total.abs() * 1e12 < second.abs() { 0.0 } else { total }
 }
 
 pub fn Binary.dimension(self, left: Dimension, right: Dimension) -> Dimension {

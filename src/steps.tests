@@ -59,3 +59,16 @@ test "a power or a root scales a relative error by its exponent, at any size" {
 
   expect (function.error(operand, fraction * operand) / value).is_near(scale * fraction, 1e-15)
 }
+
+test "a contribution is 0 just if it's under a trillionth of what each operand brings, at any size" {
+  (operation, sign) =
+    each((Binary.add, -1.0), (Binary.subtract, 1.0), (Binary.multiply, -1.0), (Binary.divide, 1.0))
+  (value, error) = (each(1e-10, -3.0, 1e10), any_size())
+  (close, apart) = (sign * error * (1.0 + 0.99e-12), sign * error * (1.0 + 1.01e-12))
+  expect operation.contribution(value, value, error, close) == 0.0
+
+  for other in [apart, -close, 0.0] {
+    kept = operation.contribution(value, value, error, other)
+    expect kept != 0.0 and kept == operation.error(value, value, error, other)
+  }
+}
