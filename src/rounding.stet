@@ -1,6 +1,6 @@
 // How far floating-point rounding may have moved a result, to first order. A simulation allows for
 // that, or errors that cancel to exactly zero would seldom be confirmed.
-import ./steps { Source, Step, trace_ratio }
+import ./steps { Source, Step, Unary, trace_ratio }
 import ./trial { Trial }
 
 // What the trials of one quantity have in common.
@@ -28,7 +28,7 @@ pub fn Rounding.new(trial: Trial) -> Rounding {
     values.push(value)
   }
 
-  estimate_weights = weigh_steps(trial, values)
+  estimate_weights = weigh_steps(trial, varies, values)
   var total = 0.0
   for at, weight in estimate_weights {
     if varies[at] { total += step_rounding(trial.steps[at], values[at], weight) }
@@ -40,7 +40,7 @@ pub fn Rounding.new(trial: Trial) -> Rounding {
 // The latest trial's own rounding. It's none if the result is infinitely sensitive to some step.
 pub fn Rounding.of_trial(self, trial: Trial) -> F64? {
   var total = 0.0, from_constants = 0.0
-  for at, weight in weigh_steps(trial, trial.values) {
+  for at, weight in weigh_steps(trial, @varies, trial.values) {
     if @varies[at] {
       total += step_rounding(trial.steps[at], trial.values[at], weight)
     } else {
@@ -58,13 +58,19 @@ pub fn Rounding.of_trial(self, trial: Trial) -> F64? {
 }
 
 // Works back from the result, to find how far it moves when each step is off by the last bit of 1.
-fn weigh_steps(trial: Trial, values: [F64]) -> List<F64> {
+fn weigh_steps(trial: Trial, varies: [Bool], values: [F64]) -> List<F64> {
   var weights = List.filled(trial.steps.size, 0.0)
   weights[trial.result_at] = F64.epsilon()
   for at, step in reverse trial.steps {
     weight = weights[at]
     match step {
       :constant(_) | :source(_) => {}
+      :unary(:power(exponent), operand) => weights[operand] += Unary.power(exponent)
+        .error(factor_at(trial, varies, values, operand), weight)
+      :binary(:multiply, left, right) => {
+        weights[left] += weight * factor_at(trial, varies, values, right)
+        weights[right] += weight * factor_at(trial, varies, values, left)
+      }
       :unary(function, operand) => weights[operand] += function.error(values[operand], weight)
       :binary(operation, left, right) => {
         weights[left] += operation.error(values[left], values[right], weight, 0.0)
@@ -74,6 +80,19 @@ fn weigh_steps(trial: Trial, values: [F64]) -> List<F64> {
   }
 
   weights
+}
+
+// A difference that came out as 0 may have lost its operands' last bit. It's taken to be that, or
+// its square would seem not to depend on it.
+fn factor_at(trial: Trial, varies: [Bool], values: [F64], at: Int) -> F64 {
+  if values[at] == 0.0
+      and varies[at]
+      and trial.steps[at] is :binary(:add | :subtract, left, right)
+      and left != right {
+    return F64.epsilon() * values[left]
+  }
+
+  values[at]
 }
 
 // Allows an error in the step's last bit, or one for each multiplication or division in a power.

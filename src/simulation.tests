@@ -324,3 +324,11 @@ test "a factor made from large constants doesn't excuse a miss" {
   expect sample(combine(:multiply, skewed, one), 10_000, coverage: 0.6827)
     == sample(skewed, 10_000, coverage: 0.6827)
 }
+
+// One draw of `small` in twenty is lost altogether in the sum.
+test "errors agree if they cancel in the square of a difference that was rounded to zero" {
+  (large, small) = (measure(1e6, 0.5), measure(0.0, 1e-9))
+  square = apply(:power(2), combine(:subtract, combine(:add, large, small), large))
+  report = sample(combine(:subtract, square, apply(:power(2), small)), 10_000, coverage: 0.999)
+  expect report.uncertainty > 0.0 and report.covered == 1.0
+}
