@@ -44,8 +44,12 @@ pub fn Client.new(port: net.Port) -> Client {
 }
 
 // `fields` is the rest of the request's JSON, with ' in place of ".
+pub fn request(id: Int, op: Str, fields: Str) -> Text {
+  "\{'id':{id},'op':'{op}',{fields}}\n".replace("'", "\"")
+}
+
 pub fn Client.send(edit self, id: Int, op: Str, fields: Str) {
-  @lines.send("\{'id':{id},'op':'{op}',{fields}}\n".replace("'", "\""))
+  @lines.send(request(id, op, fields))
 }
 
 pub fn Client.send_text(edit self, text: Str) { @lines.send(text) }

@@ -142,7 +142,92 @@ fn check_large_simulations() {
   harness.stop_server(server)
 }
 
+// A bench, and the first handle that it got.
+type Holder { client: Client, handle: Int }
+
+fn Holder.check_intact(edit self) {
+  if not had_room(@client.call("certify", "'handle':{@handle}")) {
+    panic("a certificate was refused")
+  }
+}
+
+// Adds benches that each measure until they're refused, until one's first request is.
+fn fill_to_the_brim(port: net.Port) -> List<Holder> {
+  gram = "'value':1,'uncertainty':1,'unit':'g'"
+  var holders = List<Holder>()
+  loop {
+    var client = Client.new(port)
+    client.send(0, "measure", gram)
+    handle = client.receive_any().at("result").at("handle").as_int() else return holders
+    _ = repeat_until_refused(edit client, "measure", gram)
+    holders.push(Holder { client, handle })
+  }
+}
+
+// Returns benches that each hold the same sum of costly readings.
+fn share_sum(port: net.Port, sources: Int, benches: Int) -> List<Holder> {
+  var publisher = Client.new(port), holders = List<Holder>()
+  publish(edit publisher, "sum", sum_of_readings(edit publisher, sources, costly_reading))
+  for _ in 0..benches {
+    var client = Client.new(port)
+    handle = client.create("open", "'name':'sum'")
+    holders.push(Holder { client, handle })
+  }
+
+  holders
+}
+
+fn check_newcomers() {
+  (server, port) = start_small_server()
+  var readers = share_sum(port, 256, 1), fillers = fill_to_the_brim(port)
+  var admitted = List<Client>(), turned_away = List<Client>()
+  for _ in 0..900 {
+    var newcomer = Client.new(port)
+    newcomer.send(0, "certify", "'handle':0")
+    reply = newcomer.receive_any()
+    if reply.at("id").as_int() is none {
+      harness.check_refused(reply, "server_full")
+      turned_away.push(newcomer)  // It doesn't hang up.
+    } else {
+      admitted.push(newcomer)
+    }
+  }
+
+  for edit filler in fillers { filler.check_intact() }
+  for edit newcomer in admitted {
+    harness.check_refused(newcomer.call("certify", "'handle':0"), "unknown_handle")
+  }
+
+  for edit reader in readers {
+    if not had_room(reader.client.call("estimate", "'handle':{reader.handle}")) {
+      panic("a small estimate was refused on a quiet server")
+    }
+  }
+
+  harness.stop_server(server)
+}
+
+fn check_unread_estimates(benches: Int, is_full: Bool) {
+  (server, port) = start_small_server()
+  var readers = share_sum(port, 256, benches)
+  var fillers = if is_full { fill_to_the_brim(port) } else { List<Holder>() }
+  for edit reader in readers {
+    reader.client.send_text(harness.request(0, "estimate", "'handle':{reader.handle}").repeat(20))
+  }
+
+  _ = tasks.sleep(5s)
+  for edit reader in readers {
+    for _ in 0..20 { _ = had_room(reader.client.receive(0)) }
+    reader.check_intact()
+  }
+
+  for edit filler in fillers { filler.check_intact() }
+  harness.stop_server(server)
+}
+
 fn main() {
+  check_unread_estimates(4, is_full: true)
+  check_newcomers()
   check_full_server("open", "'name':'large'")
   check_full_server("open", "'name':'weight'")
   check_full_server("measure", reading)
