@@ -129,3 +129,70 @@ pub fn cancel_endless_simulations(edit client: Client) {
     _ = client.receive(0)
   }
 }
+
+// Every byte of this label is escaped in a reply, which makes a breakdown as large as it can be.
+pub const costly_reading: Text = "'value':1,'uncertainty':1,'unit':'1','dof':1.2345678901234567e300,'label':'{`\u0001`.repeat(200)}'"
+
+// Whether the call was carried out. The only refusals allowed are those for lack of room.
+pub fn had_room(reply: json.Doc) -> Bool {
+  code = reply.at("error").at("code").as_text() else return true
+  if code != "server_full" and code != "over_quota" { panic("a call was refused as {code}") }
+  false
+}
+
+// Repeats a call until it's refused, and returns whether that was for lack of memory.
+pub fn repeat_until_refused(edit client: Client, op: Str, fields: Str) -> Bool {
+  loop {
+    for _ in 0..100 { client.send(0, op, fields) }
+    for _ in 0..99 { _ = had_room(client.receive(0)) }
+    last = client.receive(0)
+    if not had_room(last) {
+      return last.at("error").at("code").as_text() == "server_full"
+    }
+  }
+}
+
+pub fn start_small_server() -> (exec.Child, net.Port) {
+  start_server([exec.EnvVar { name: "STET_MEMORY", value: "64M" }])
+}
+
+pub fn publish(edit client: Client, name: Str, handle: Int) {
+  if not had_room(client.call("publish", "'name':'{name}','handle':{handle}")) {
+    panic("there's no room to publish {name}")
+  }
+}
+
+// A bench, and the first handle that it got.
+pub data Holder { client: Client, handle: Int }
+
+pub fn Holder.check_intact(edit self) {
+  if not had_room(@client.call("certify", "'handle':{@handle}")) {
+    panic("a certificate was refused")
+  }
+}
+
+// Adds benches that each measure until they're refused, until one's first request is.
+pub fn fill_to_the_brim(port: net.Port) -> List<Holder> {
+  gram = "'value':1,'uncertainty':1,'unit':'g'"
+  var holders = List<Holder>()
+  loop {
+    var client = Client.new(port)
+    client.send(0, "measure", gram)
+    handle = client.receive_any().at("result").at("handle").as_int() else return holders
+    _ = repeat_until_refused(edit client, "measure", gram)
+    holders.push(Holder { client, handle })
+  }
+}
+
+// Returns benches that each hold the same sum of costly readings.
+pub fn share_sum(port: net.Port, sources: Int, benches: Int) -> List<Holder> {
+  var publisher = Client.new(port), holders = List<Holder>()
+  publish(edit publisher, "sum", sum_of_readings(edit publisher, sources, costly_reading))
+  for _ in 0..benches {
+    var client = Client.new(port)
+    handle = client.create("open", "'name':'sum'")
+    holders.push(Holder { client, handle })
+  }
+
+  holders
+}

@@ -1,30 +1,9 @@
 // Checks that a shortage of memory never costs a bench its connection, and so its handles.
-import exec
-import json
 import net
 import tasks
-import ./harness { Client, reading, sum_of_readings }
-
-// Every byte of this label is escaped in a reply, which makes a breakdown as large as it can be.
-const costly_reading: Text = "'value':1,'uncertainty':1,'unit':'1','dof':1.2345678901234567e300,'label':'{`\u0001`.repeat(200)}'"
-
-// Whether the call was carried out. The only refusals allowed are those for lack of room.
-fn had_room(reply: json.Doc) -> Bool {
-  code = reply.at("error").at("code").as_text() else return true
-  if code != "server_full" and code != "over_quota" { panic("a call was refused as {code}") }
-  false
-}
-
-// Repeats a call until it's refused, and returns whether that was for lack of memory.
-fn repeat_until_refused(edit client: Client, op: Str, fields: Str) -> Bool {
-  loop {
-    for _ in 0..100 { client.send(0, op, fields) }
-    for _ in 0..99 { _ = had_room(client.receive(0)) }
-    last = client.receive(0)
-    if not had_room(last) {
-      return last.at("error").at("code").as_text() == "server_full"
-    }
-  }
+import ./harness {
+  Client, Holder, costly_reading, fill_to_the_brim, had_room, publish, reading,
+  repeat_until_refused, request, share_sum, start_small_server, sum_of_readings,
 }
 
 // Adds benches that repeat a call, until the server is full. They hold its memory until dropped.
@@ -35,16 +14,6 @@ fn fill_server(port: net.Port, op: Str, fields: Str) -> List<Client> {
     is_full = repeat_until_refused(edit client, op, fields)
     benches.push(client)
     if is_full { return benches }
-  }
-}
-
-fn start_small_server() -> (exec.Child, net.Port) {
-  harness.start_server([exec.EnvVar { name: "STET_MEMORY", value: "64M" }])
-}
-
-fn publish(edit client: Client, name: Str, handle: Int) {
-  if not had_room(client.call("publish", "'name':'{name}','handle':{handle}")) {
-    panic("there's no room to publish {name}")
   }
 }
 
@@ -142,41 +111,6 @@ fn check_large_simulations() {
   harness.stop_server(server)
 }
 
-// A bench, and the first handle that it got.
-type Holder { client: Client, handle: Int }
-
-fn Holder.check_intact(edit self) {
-  if not had_room(@client.call("certify", "'handle':{@handle}")) {
-    panic("a certificate was refused")
-  }
-}
-
-// Adds benches that each measure until they're refused, until one's first request is.
-fn fill_to_the_brim(port: net.Port) -> List<Holder> {
-  gram = "'value':1,'uncertainty':1,'unit':'g'"
-  var holders = List<Holder>()
-  loop {
-    var client = Client.new(port)
-    client.send(0, "measure", gram)
-    handle = client.receive_any().at("result").at("handle").as_int() else return holders
-    _ = repeat_until_refused(edit client, "measure", gram)
-    holders.push(Holder { client, handle })
-  }
-}
-
-// Returns benches that each hold the same sum of costly readings.
-fn share_sum(port: net.Port, sources: Int, benches: Int) -> List<Holder> {
-  var publisher = Client.new(port), holders = List<Holder>()
-  publish(edit publisher, "sum", sum_of_readings(edit publisher, sources, costly_reading))
-  for _ in 0..benches {
-    var client = Client.new(port)
-    handle = client.create("open", "'name':'sum'")
-    holders.push(Holder { client, handle })
-  }
-
-  holders
-}
-
 fn check_newcomers() {
   (server, port) = start_small_server()
   var readers = share_sum(port, 256, 1), fillers = fill_to_the_brim(port)
@@ -212,7 +146,7 @@ fn check_unread_estimates(benches: Int, is_full: Bool) {
   var readers = share_sum(port, 256, benches)
   var fillers = if is_full { fill_to_the_brim(port) } else { List<Holder>() }
   for edit reader in readers {
-    reader.client.send_text(harness.request(0, "estimate", "'handle':{reader.handle}").repeat(20))
+    reader.client.send_text(request(0, "estimate", "'handle':{reader.handle}").repeat(20))
   }
 
   _ = tasks.sleep(5s)
@@ -226,6 +160,7 @@ fn check_unread_estimates(benches: Int, is_full: Bool) {
 }
 
 fn main() {
+  check_unread_estimates(100, is_full: false)
   check_unread_estimates(4, is_full: true)
   check_newcomers()
   check_full_server("open", "'name':'large'")
