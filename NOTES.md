@@ -22,6 +22,7 @@
 16. `degC` makes no difference to a bench that never meets it.
 17. Of two readings in `degC`, neither their sum nor their difference is ever reported as a temperature in `degC`.
 18. A trial that's outside the interval, by more than its own rounding and the estimate's can explain, is never counted as covered.
+19. A shortage of memory never costs an established bench that reads its replies its connection or its handles.
 
 ## Other rules
 - Numbers are 64-bit floats, so a value has about 16 digits. A result that's too small for one fades to zero, and its simulation then agrees. One that overflows is refused.
@@ -49,6 +50,7 @@
 - Running simulations share the processors equally, by their steps.
 - A simulation goes on after its handle is released. A shutdown ends it, with `shutting_down` in place of its reply. Closing the sending side cancels it, with no reply.
 - A silent connection is kept indefinitely. One that stalls for a minute inside a line is closed, even if the line is being discarded.
-- When there's no room for a newcomer, a bench that has trickled one line for over a minute may get `server_full` and be closed, even if it's established.
+- When there's no room for a newcomer, a client that isn't established may get `server_full` and be closed in its place. An established bench never is, even if it trickles one line for minutes.
 - `line_too_long` is sent once the line is seen to be too long, without waiting for its newline. Simulations are answered while the rest arrives. A line's ending, LF or CRLF, doesn't count toward its size.
 - When memory is short, new handles, new names, estimates with over 256 sources and simulations, even running ones, get `server_full`, and the bench keeps what it holds. A call that needs more memory is refused sooner. A certificate has no breakdown, so it's given however many sources there are. A sum of mixed units may then get `server_full` in place of `incompatible_units`.
+- Newcomers are turned away a little later than new handles are, and never when no bench is connected. A smaller estimate may get `server_full` too, but not on a server that's otherwise quiet.

@@ -55,7 +55,10 @@ The check finds 93.3% of its trials inside this certificate's interval, and not 
 - **Take ten readings.** With ten, 97 of 100 checks agreed. Too few can also make the statement itself too narrow: with two readings and a much better reference, it covered the truth only 89% of the time.
 - **A balance's resolution needs its own source.** An average only knows the readings' scatter, and equal readings have none. For a balance that reads in steps of d, add a rectangular 0 ± d/√12, as above.
 - **With a `dof` of 2 or less, a simulated `mean` and `uncertainty` may not settle,** however many trials check the certificate. Go by `covered`, `low` and `high`. A low `dof` also gives rare, huge draws, and one that makes a root's or a logarithm's operand negative fails the simulation.
+- **With two or three readings, a check can fail in `exp` too,** with `undefined_trial`, when such a draw overflows it. The certificate may still be sound.
 - **High coverage needs many trials.** At 0.999, 10,000 trials should miss 10 times and may miss 12, so chance alone fails a sound certificate about one time in five. A million is enough.
+- **A product of two uncertain zeros is certified as `± 0`,** since estimates are to first order. (0 ± 2) `ppm/K` times (0 ± 0.5) `K` really has an uncertainty of 1 ppm, and only a simulation shows the loss.
+- **A verdict means little when the uncertainty is in a value's 16th digit or beyond,** as in 1e17 + (0 ± 1) − 1e17. A float's rounding is then as large as the errors that are being checked.
 
 ## A temperature
 Here the room is read ten times, on a thermometer whose certificate gives a correction of (−0.15 ± 0.10) K at k = 2. The server is fresh again.
@@ -116,6 +119,9 @@ Every request has an integer `id` and an `op`. Its reply has the same `id`, and 
 - **Errors.** A malformed request gets `bad_request`, and src/refusal.stet lists the other refusals. An error with no `id` member at all is the connection's last line.
 - **Unreadable lines.** A connection is *established* by its first well-formed request, which is one that doesn't get `bad_request`, even if it's refused for another reason. From then on, a line that isn't JSON in UTF-8, or has no usable `id`, gets `bad_request`, and one that's over the size limit gets `line_too_long`. That reply has `"id":null` and comes in the line's place. None of the line is carried out, and the bench keeps its handles and simulations. Until it's established, such a line closes the connection.
 - **Blank lines,** with nothing but spaces, tabs and carriage returns, are ignored on any connection if they're within the size limit.
+- **End every request with a newline.** A last request without one is dropped, with no reply, when the bench closes its sending side.
+- **Read your replies.** The system may buffer only a few hundred KB of them, and one large estimate can fill that. If the server then can't send any more for a minute, it resets the connection, and the bench loses its handles. It sees a bench's reading in steps of up to about 360 KB, so reading less than that in a minute can count as a stall.
+- **A shortage of memory** doesn't close an established bench, or shorten that minute. A request gets `server_full`, or a newcomer gets it as its last line. A full server that's otherwise quiet still gives certificates, and estimates of up to 256 sources. `STET_MEMORY=64M` has room for about 80,000 measurements, or about 900 benches.
 
 | Limit | |
 |-|-|
@@ -168,13 +174,13 @@ The proofs about recipes rest on no handle being used twice. The counter is prov
 - Converting between units.
 - That a reading in `degC` keeps its digits, and that a temperature has the same uncertainty, breakdown, `dof`, `expanded`, verdict and `covered` in `degC` as in `K`.
 - An average's mean and uncertainty, and a certificate's `dof`, `k` and `expanded`.
-- That `measure`, `average` and `simulate` use the fields that they're given, and the draws, the report and its verdict, with the allowance for rounding.
+- That `measure`, `average` and `simulate` use the fields that they're given, and the draws, the report and its verdict, with the allowance for rounding. That includes which trials count as covered.
 - Publishing, opening and withdrawing, and how much room a bench has left.
 - That each unreadable or overlong line gets one reply in its place, that a blank one gets none, and when a new connection is closed.
-- On the built server: that a line larger than its memory is discarded (test/long_line.stet); that a bench for which there's no room is told so (test/full.stet); the limits, that quick calls are answered while simulations run, and that simulations take fair turns (test/run.stet); that canceling or disconnecting stops the work (test/cancel.stet, which needs Linux); each request's refusal for lack of memory, and the recovery from it (test/memory.stet); and that a shortage of memory doesn't end a connection (test/shortage.stet), which rests on measured sizes.
+- On the built server: that a line larger than its memory is discarded (test/long_line.stet); that a bench for which there's no room is told so (test/full.stet); the limits, that quick calls are answered while simulations run, and that simulations take fair turns (test/run.stet); that canceling or disconnecting stops the work (test/cancel.stet, which needs Linux); each request's refusal for lack of memory, and the recovery from it (test/memory.stet); and that a shortage of memory doesn't end an established connection (test/shortage.stet and test/crowd.stet), which rests on measured sizes.
 
 ## The code
-- `talk`, `protocol` and `calls` read a request and carry it out.
+- `wire` reads lines and sends replies in little memory. `talk`, `protocol` and `calls` read a request and carry it out.
 - `quantity`, `recipes`, `steps`, `dimension` and `units` do the arithmetic, and `estimate` reports it.
 - `readings` averages readings. It and `units` use `exact` to work on a number's decimal digits. `certificate` takes its factor from `student`, and its line from `statement`.
 - `trial` and `simulation` do the sampling, and allow for `rounding`. `board` and `jobs` run it in the background.

@@ -124,6 +124,7 @@ fn run(edit bench: Bench, request: Request) -> Text {
     :simulate(call) => {
       seed = call.seed else Random.below(seed_count)
       plan = Plan.new(bench.get(call.handle), call.trials, seed, call.unit, call.coverage)
+      jobs.check_memory()
       if Jobs.submit(id, plan) is some(reason) { fail reason }
       ""
     }
@@ -259,7 +260,8 @@ fn check_memory(bytes: Int = 0) {
 
 fn check_memory_for_breakdown(held: Quantity) {
   bytes = held.contributions.size * memory.per_source
-  if bytes > memory.small_reply { check_memory(bytes) }
+  if bytes > memory.small_reply { return check_memory(bytes) }
+  if not memory.has_room_for_small_estimate(bytes) { fail Refusal.server_full }
 }
 
 // The terms that the claims above use.

@@ -33,6 +33,9 @@ pub fn work(changed: tasks.Notify) {
 }
 
 fn run(job: Job, changed: tasks.Notify) -> Report {
+  _hold = memory.hold(:simulation)
+  check_memory()  // The tasks below take memory, even before the first turn.
+
   report = tasks.isolated(
     () => tasks.cancel_when(
       () => take_turns(job.plan),
@@ -51,9 +54,13 @@ fn run(job: Job, changed: tasks.Notify) -> Report {
 fn take_turns(plan: Plan) -> Report? {
   var progress = Progress.new()
   while not plan.is_complete(progress) {
-    if not memory.has_room_to_work(memory.for_turns) { fail Refusal.server_full }
+    check_memory()
     progress = try cores.compute(() => plan.take_turn(progress))
   }
 
   plan.report(progress)
+}
+
+pub fn check_memory() {
+  if not memory.has_room(:simulation) { fail Refusal.server_full }
 }

@@ -6,24 +6,28 @@ import ./bench { Bench }
 import ./board { Board }
 import ./calls
 import ./jobs { Jobs }
+import ./memory
 import ./protocol
+import ./wire { SmallReads, Wire, max_line_size, stall_timeout }
 
-const max_line_size = 4096
 const too_long_message: Text = "the limit is {max_line_size} bytes"
 
 pub const options: listener.Options = listener.Options {
   // A bench may be silent for hours while a weight settles, and would lose its handles if it were
   // dropped. TCP keepalive drops one that's gone.
   idle_timeout: forever,
-  read_timeout: 60s,
+  read_timeout: stall_timeout,
   shutdown_timeout: 4s,
   limits: tasks.Limits { cpu: :per_slice(10s), memory: 64 << 20 },
 }
 
 // However the connection ends, its handles are dropped and its simulations are canceled.
 pub fn handle_connection(edit connection: listener.Connection) {
+  if not memory.has_room_for_newcomer() { fail listener.EndReason.full }
+
+  _hold = memory.hold(:connection)
   changed = tasks.Notify.new()
-  with Jobs = Board.new(changed) {
+  with Jobs = Board.new(changed), Net = SmallReads {} {
     tasks.cancel_when(() => converse(edit connection, changed), () => jobs.work(changed))
   }
 }
@@ -41,14 +45,18 @@ fn converse(edit connection: listener.Connection, changed: tasks.Notify) {
   }
 
   // Until a client has sent a well-formed request, it may be speaking some other protocol.
-  var bench = Bench.new(), is_established = false
+  var bench = Bench.new(), wire = Wire.new(), is_established = false
   loop {
     invariant is_established or protocol.parse never returned _
 
-    line = next_line(edit connection, changed) catch :too_long {
+    line = (if is_established {
+      next_line(edit connection, edit wire, changed)
+    } else {
+      newcomers_line(edit connection)
+    }) catch :too_long {
       if not is_established { fail listener.EndReason.too_long }
-      connection.send(protocol.failure(none, "line_too_long", too_long_message))
-      discard_long_line(edit connection, changed)
+      wire.send(edit connection, protocol.failure(none, "line_too_long", too_long_message))
+      discard_long_line(edit connection, edit wire, changed)
       continue
     }
 
@@ -56,33 +64,40 @@ fn converse(edit connection: listener.Connection, changed: tasks.Notify) {
     request = protocol.parse(line) catch problem {
       id = protocol.find_id(line)
       if id is none and not is_established {
-        return connection.send(protocol.goodbye("bad_request", "{problem}"))
+        return wire.send(edit connection, protocol.goodbye("bad_request", "{problem}"))
       }
 
-      connection.send(protocol.failure(id, "bad_request", "{problem}"))
+      wire.send(edit connection, protocol.failure(id, "bad_request", "{problem}"))
       continue
     }
 
     is_established = true
-    connection.send(calls.answer(edit bench, request))
+    wire.send(edit connection, calls.answer(edit bench, request))
   }
 }
 
 // While it waits for the line, this sends the reply of each simulation that ends.
-fn next_line(edit connection: listener.Connection, changed: tasks.Notify) -> List<u8> {
+fn next_line(
+  edit connection: listener.Connection,
+  edit wire: Wire,
+  changed: tasks.Notify,
+) -> List<u8> {
   loop {
-    for reply in Jobs.take_replies() { connection.send(reply) }
+    for reply in Jobs.take_replies() { wire.send(edit connection, reply) }
 
-    connection.mark_idle()  // A shutdown doesn't wait for a connection that is between requests.
-    return connection.read_line_or(max_line_size, changed, () => Jobs.has_reply()) else continue
+    return wire.read_line_or(edit connection, changed, () => Jobs.has_reply()) else continue
   }
 }
 
-// The listener's `skip_line` would hold back simulations' replies until the line had ended.
-fn discard_long_line(edit connection: listener.Connection, changed: tasks.Notify) {
+// The listener reads for a client that isn't established, so that it can give its place to another.
+fn newcomers_line(edit connection: listener.Connection) -> List<u8> {
+  connection.mark_idle()  // A shutdown doesn't wait for a connection that is between requests.
+  connection.read_line(max_line_size)
+}
+
+fn discard_long_line(edit connection: listener.Connection, edit wire: Wire, changed: tasks.Notify) {
   loop {
-    connection.skip(max_line_size)  // Some of the line is left, so a stall in it still times out.
-    _ = next_line(edit connection, changed) catch :too_long { continue }
+    _ = next_line(edit connection, edit wire, changed) catch :too_long { continue }
     return
   }
 }
@@ -101,4 +116,18 @@ pub fn send_goodbye(socket: net.Conn, reason: listener.EndReason) {
   }
 
   _ = Net.write(socket, goodbye)
+  if reason is :full and not memory.has_room(:newcomer) { close_promptly(socket) }
+}
+
+// The listener would wait seconds for the client to leave, and a crowd of those takes memory too.
+// Closing resets a client whose request is unread, so this waits for that while there's room.
+fn close_promptly(socket: net.Conn) {
+  Net.shutdown(socket)
+  if memory.has_room(:goodbye) {
+    _ = tasks.limit_waits(1s, () => Net.wait_for_any([socket.id()], []))
+  }
+
+  var request = List<u8>()
+  _ = Net.read_some(socket, edit request, max_line_size)
+  Net.close(socket)
 }
