@@ -43,7 +43,7 @@
 - Nothing survives a restart, so reference weights have to be published again.
 - A published name outlives its publisher's connection, and has to be withdrawn before it's used again. Withdrawing it leaves open handles alone.
 - A simulation fails if any step of any trial has no finite value, even a step that would cancel later.
-- A simulation with no `coverage` agrees when its mean and its standard deviation are each off by at most 5% of the estimated uncertainty. The verdict also allows for floating-point rounding, by one last bit of each step that has a source behind it, and in a power, of each multiplication. A constant's rounding counts where it moves a trial differently from the estimate, up to a trillionth of those steps. The allowance is enough for nine trials in ten, so a calculation whose rare trials round far worse may disagree even though its errors cancel. Its 95% interval is averaged over batches of 10,000 to 19,999 trials.
+- A simulation with no `coverage` agrees when its mean and its standard deviation are each off by at most 5% of the estimated uncertainty. The verdict also allows for floating-point rounding, by one last bit of each step that has a source behind it, and in a power, of each multiplication. A constant's rounding counts where it moves a trial differently from the estimate, up to a trillionth of those steps. The allowance is enough for nine trials in ten. An estimate with no uncertainty also agrees if no trial differs from it by more than its own rounding or the estimate's. Its 95% interval is averaged over batches of 10,000 to 19,999 trials.
 - A trial is `covered` if it misses the interval by no more than its own rounding or the estimate's, whichever is larger. So the rare, huge draws of a Student's t don't count against errors that cancel, and don't excuse any other trial.
 - A certificate isn't widened to pass its check, and the verdict isn't eased, so with few readings a sound certificate may disagree.
 - A simulation with `coverage` is refused at once if its certificate would be.

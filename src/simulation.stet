@@ -65,6 +65,7 @@ pub type Plan {
   symbol: Text,
   unit: Unit,
   interval: Interval?,
+  is_exact: Bool,  // whether the estimate has no uncertainty
 }
 
 pub fn Plan.new(
@@ -76,7 +77,7 @@ pub fn Plan.new(
 ) -> Plan {
   (symbol, unit) = units.for_report(quantity, requested_unit)
   interval = coverage.map(asked => Interval.new(quantity, requested_unit, asked))
-  Plan { quantity, trials, seed, symbol, unit, interval }
+  Plan { quantity, trials, seed, symbol, unit, interval, is_exact: quantity.uncertainty() == 0.0 }
 }
 
 // What a simulation keeps from one turn to the next.
@@ -95,7 +96,9 @@ pub fn Plan.take_turn(self, before: Progress) -> Progress {
   while trials_left > 0 and not @is_complete(progress) {
     var batch = progress.unfinished.take() else @next_batch(progress.tally)
     count = min(trials_left, batch.trials_left())
-    batch.run(edit trial, rounding, count, quantity.value, @interval)
+    is_still_exact = @is_exact and progress.tally.missed + batch.missed == 0
+    half_width = @interval?.half_width else if is_still_exact { 0.0 } else { none }
+    batch.run(edit trial, rounding, count, quantity.value, half_width, @interval is not none)
     trials_left -= count
     if batch.trials_left() == 0 {
       progress.tally.merge(batch.tally())
@@ -121,7 +124,8 @@ pub fn Plan.report(self, progress: Progress) -> Report {
     agrees: if @interval is some(interval) {
       tally.meets(interval.coverage)
     } else {
-      tally.agrees_with(quantity.uncertainty())
+      // Rare trials may round far worse than the rest, but errors have canceled if that's all.
+      tally.agrees_with(quantity.uncertainty()) or (@is_exact and tally.missed == 0)
     },
     mean: @unit.value_from_base(quantity.value + tally.mean),
     uncertainty: @unit.from_base(tally.standard_deviation()),
@@ -146,11 +150,11 @@ type Tally {
   low: F64 = 0.0,
   high: F64 = 0.0,
   rounding: F64 = 0.0,
-  missed: Int = 0,  // how many fell outside the certificate's interval
+  missed: Int = 0,  // how many were seen to miss the certificate's interval, or an exact value
 }
 
 // `offsets` has how far each trial so far fell from the estimated value. `missed` counts those that
-// fell outside the certificate's interval by more than their own rounding and the estimate's.
+// fell outside the interval by more than their own rounding and the estimate's.
 type Batch {
   size: Int,
   rng: random.Rng,
@@ -161,19 +165,20 @@ type Batch {
 
 fn Batch.trials_left(self) -> Int { @size - @offsets.size }
 
-// There are two loops, each with its trial inlined, so that a simulation with no certificate
-// doesn't pay for checking one.
+// There are two loops, each with its trial inlined, so that a simulation with no interval doesn't
+// pay for checking one.
 fn Batch.run(
   edit self,
   edit trial: Trial,
   rounding: Rounding,
   count: Int,
   estimated: F64,
-  interval: Interval?,
+  half_width: F64?,
+  uses_dof: Bool,
 ) {
-  if interval is some(promised) {
+  if half_width is some(promised) {
     for _ in 0..count {
-      miss = @add_trial(edit trial, rounding, estimated, uses_dof: true).abs() - promised.half_width
+      miss = @add_trial(edit trial, rounding, estimated, uses_dof).abs() - promised
 
       // A step is rounded by about half of what it's allowed, so the larger of these covers both.
       if miss > rounding.of_estimate and miss > (rounding.of_trial(trial) else 0.0) { @missed += 1 }

@@ -332,3 +332,10 @@ test "errors agree if they cancel in the square of a difference that was rounded
   report = sample(combine(:subtract, square, apply(:power(2), small)), 10_000, coverage: 0.999)
   expect report.uncertainty > 0.0 and report.covered == 1.0
 }
+
+test "errors that cancel agree with no coverage, even if rare trials round far worse" {
+  (x, y) = (measure(1.0, 1e-9), measure(0.1, 0.5))
+  one = combine(:divide, combine(:subtract, combine(:add, x, y), x), y)
+  report = sample(one, 10_000, each(0..10))
+  expect report.uncertainty > 0.0 and report.agrees
+}
