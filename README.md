@@ -106,7 +106,7 @@ Every request has an integer `id` and an `op`. Its reply has the same `id`, and 
 - **Sharing.** A handle belongs to its connection, and goes with it. To use one reference weight on several benches, `publish` it once and `open` it on each.
 - **Estimating.** The uncertainty is to first order. A breakdown names each source by the handle that `measure` or `average` gave it, with its signed `contribution` and its `share` of the variance, and its `dof` if that's finite. Results are in SI base units unless you give a `unit`.
   - When one operation cancels a source to under a trillionth of what each operand brings to the result, its contribution is exactly 0. It stays in the breakdown.
-  - So a real remainder that small is lost too: A × 1.0000000000001 − A is certified as `± 0`, and only a simulation shows the loss. And a trace of rounding stays, and can set `dof`, if it takes several operations to cancel a source that far.
+  - So a real remainder that small is lost too: A × 1.0000000000001 − A is certified as `± 0`, and only a simulation shows the loss. If that remainder is later subtracted, the source comes back with its size. And a trace of rounding stays, and can set `dof`, if it takes several operations to cancel a source that far.
 - **Certifying.** `value`, `uncertainty` and `unit` are the estimate's. `coverage` is 0.5 to 0.999, and 0.9545 by default.
   - `dof` comes from the sources' by the Welch–Satterthwaite formula, and is rounded down. It's `null` if it's infinite or over a million.
   - `k` is Student's two-sided factor for that coverage and `dof`, to the nearest 0.01, and `expanded` is `k` times the uncertainty.

@@ -68,6 +68,8 @@ fn Figure.round_to(self, place: Int) -> Figure {
         <= 499_999 * 10.power(place - @exponent)
   }
 
+  claim if @exponent >= place { result == self }
+
   if @exponent >= place { return self }
 
   var millionths = 1_000_000 * i128(@digits.abs())
