@@ -19,6 +19,15 @@ test "a measurement is its own only source, and a constant has none" {
   })
 }
 
+test "a label of 200 bytes comes back whole, and a longer one is refused" {
+  with_server(() => {
+    (reading, label) = ("'value':1,'uncertainty':1,'unit':'1'", "µ".repeat(100))
+    labeled = client.create("a", "measure", "{reading},'label':'{label}'")
+    expect call("a", "estimate", "'handle':{labeled}").contains("\"label\":\"{label}\"")
+    expect call("a", "measure", "{reading},'label':'{label}x'") == "bad_request"
+  })
+}
+
 test "an estimate can be in any compatible unit" {
   with_server(() => {
     weight = client.create("a", "measure", "'value':100.00012,'uncertainty':0.00005,'unit':'g'")

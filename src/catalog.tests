@@ -57,3 +57,14 @@ test "when benches publish one name at once, one wins and they all open its quan
     }
   })
 }
+
+test "a name has 1 to 200 bytes" {
+  with_server(() => {
+    (weight, longest) = (measure("a", 100.0, 4.0, "kg"), "µ".repeat(100))
+    expect call("a", "publish", "'name':'{longest}','handle':{weight}") == `{}`
+    expect describe("b", create("b", "open", "'name':'{longest}'")) == "100 ± 4 kg from [(1, 4)]"
+    for name in ["{longest}x", ""] {
+      expect call("a", "publish", "'name':'{name}','handle':{weight}") == "bad_request"
+    }
+  })
+}

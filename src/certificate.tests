@@ -101,6 +101,20 @@ test "a source that cancels leaves no trace, and one that nearly does still coun
   })
 }
 
+test "a real remainder that's taken for a trace is lost, and its simulation disagrees" {
+  with_server(() => {
+    mean = create("a", "average", "'readings':[1,2,4],'unit':'mg'")
+    larger = combine("a", "multiply", mean, measure("a", 1.0000000000001, 0.0, "1"))
+    remainder = combine("a", "subtract", larger, mean)
+    found = certify("a", remainder, "mg")
+    expect (found.uncertainty, found.dof, found.k) == (0.0, none, 2.0)
+    for coverage in ["", ",'coverage':0.9545"] {
+      expect call("a", "simulate", "'handle':{remainder},'seed':1{coverage}")
+        .contains(`"agrees":false`)
+    }
+  })
+}
+
 // Each item has the fields of one measurement.
 fn sum_of(unit: Str, measurements: [Text]) -> Int {
   var total = measure("a", 0.0, 0.0, unit)

@@ -85,3 +85,16 @@ test "a rise that isn't finite only stops a report in degC, and one of zero stay
     }
   })
 }
+
+test "readings in K bring no rise, so their difference passes and a mixed mean doesn't" {
+  with_server(() => {
+    bath = measure("a", 293.65, 0.05, "K")
+    difference = combine("a", "subtract", bath, measure("a", 293.25, 0.05, "K"))
+    expect statement_of(difference, "degC") == "(-272.75 ± 0.15) degC"
+
+    both = combine("a", "add", bath, measure("a", 20.1, 0.05, "degC"))
+    mean = combine("a", "divide", both, measure("a", 2.0, 0.0, "1"))
+    check_not_a_temperature("a", mean)
+    expect statement_of(mean, "K") == "(293.450 ± 0.071) K"
+  })
+}

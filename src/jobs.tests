@@ -194,6 +194,33 @@ test "a skewed quantity's certificate covers too little" {
   })
 }
 
+fn certificate_of(handle: Int, unit: Str) -> Certificate {
+  reply = call("a", "certify", "'handle':{handle},'unit':'{unit}'")
+  json.try_decode<Certificate>(reply) else panic("{reply}")
+}
+
+test "a product of two uncertain zeros is certified as exact, and its simulation disagrees" {
+  with_server(() => {
+    product = combine("a", "multiply", measure("a", 0.0, 2.0, "ppm/K"), measure("a", 0.0, 0.5, "K"))
+    expect certificate_of(product, "ppm").statement == "(0 ± 0) ppm"
+
+    report = report_on(product, "'unit':'ppm'")
+    expect report.uncertainty.is_near(1.0, 0.01) and not report.agrees
+  })
+}
+
+test "with two readings, a huge draw overflows exp when its certificate is checked" {
+  with_server(() => {
+    pair = create("a", "average", "'readings':[-0.05,0.05],'unit':'1'")
+    factor = create("a", "exp", "'handle':{pair}")
+    found = certificate_of(factor, "1")
+    expect found.dof == 1 and found.statement == "(1.00 ± 0.70)"
+    expect report_on(factor, "'unit':'1'").agrees
+    expect call("a", "simulate", "'handle':{factor},'seed':1,'coverage':0.9545")
+      == "undefined_trial"
+  })
+}
+
 test "a reference and its weighings that both cancel agree" {
   with_server(() => {
     reference = measure("a", 100.0, 0.00002, "g")

@@ -80,6 +80,16 @@ test "a line of 4,096 bytes is carried out, and one of 4,097 isn't" {
   })
 }
 
+test "a line of 4,096 bytes may pause between its CR and its LF, on any connection" {
+  with_server(() => {
+    line = request(1, "measure", reference).trim_end().pad_start(4096)
+    for handle in [1, 2] {
+      expect exchange("a", "{line}\r") == []  // This waits for a second.
+      expect exchange("a", "\n") == ["1 \{\"handle\":{handle}}"]
+    }
+  })
+}
+
 test "a simulation outlasts an unreadable line" {
   with_reference(() => {
     lines = request(2, "simulate", "'handle':1,'trials':1000000000")

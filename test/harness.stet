@@ -56,6 +56,11 @@ pub fn Client.send_text(edit self, text: Str) { @lines.send(text) }
 
 pub fn Client.flush(edit self) { @lines.flush() }
 
+pub fn Client.close_sending_side(edit self) {
+  @flush()
+  Net.shutdown(@socket)
+}
+
 pub fn Client.check_next_line(edit self, expected: Str) {
   line = @lines.read_line(16 << 20).utf8_lossy()
   if line != expected { panic("expected {expected}: {line}") }
