@@ -117,14 +117,14 @@ fn run(edit bench: Bench, request: Request) -> Text {
     :ln(call) => success(id, run_unary(edit bench, :ln, call.handle))
     :estimate(call) => {
       held = bench.get(call.handle)
-      check_memory_for_breakdown(held)
+      memory.check_room_for(:estimate(held.contributions.size))
       success(id, estimate.of(held, call.unit))
     }
     :certify(call) => success(id, certificate.of(bench.get(call.handle), call.unit, call.coverage))
     :simulate(call) => {
       seed = call.seed else Random.below(seed_count)
       plan = Plan.new(bench.get(call.handle), call.trials, seed, call.unit, call.coverage)
-      jobs.check_memory()
+      memory.check_room_for(:simulation)
       if Jobs.submit(id, plan) is some(reason) { fail reason }
       ""
     }
@@ -138,7 +138,7 @@ fn run(edit bench: Bench, request: Request) -> Text {
     }
     :publish(call) => {
       held = bench.get(call.handle)
-      check_memory()
+      memory.check_room_for(:name)
       shared_state.change(Published, (published, _) => published.publish(call.name, held))
       success(id, Done {})
     }
@@ -161,7 +161,7 @@ fn create(
 ) -> OneHandle {
   claim if fails { identical(bench, old bench) }
 
-  check_memory(step_count * memory.per_step + bench.held.size * memory.per_handle)
+  memory.check_room_for(:handle(step_count, bench.held.size))
   handle = Handles.next()
   bench.hold(handle, Frozen.of(make(handle)))
   OneHandle { handle }
@@ -250,20 +250,6 @@ fn run_unary(edit bench: Bench, function: Unary, operand_handle: Handle) -> OneH
   create(edit bench, operand.recipe.size, handle => quantity.apply(handle, function, operand))
 }
 
-fn check_memory(bytes: Int = 0) {
-  claim any memory.has_room_to_grow(asked) returned has_room {
-    asked == bytes and succeeds == has_room
-  }
-
-  if not memory.has_room_to_grow(bytes) { fail Refusal.server_full }
-}
-
-fn check_memory_for_breakdown(held: Quantity) {
-  bytes = held.contributions.size * memory.per_source
-  if bytes > memory.small_reply { return check_memory(bytes) }
-  if not memory.has_room_for_small_estimate(bytes) { fail Refusal.server_full }
-}
-
 // The terms that the claims above use.
 
 spec fn is_release_of(request: Request, handle: Handle) -> Bool {
@@ -311,4 +297,4 @@ spec fn holds_all_handles(bench: Bench, request: Request) -> Bool {
   }
 }
 
-spec fn lacked_room() -> Bool { check_memory failed _ or Quota.reserve failed _ }
+spec fn lacked_room() -> Bool { memory.check_room_for failed _ or Quota.reserve failed _ }

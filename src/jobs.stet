@@ -34,7 +34,7 @@ pub fn work(changed: tasks.Notify) {
 
 fn run(job: Job, changed: tasks.Notify) -> Report {
   _hold = memory.hold(:simulation)
-  check_memory()  // The tasks below take memory, even before the first turn.
+  memory.check_room_for(:simulation)  // The tasks below take memory, even before the first turn.
 
   report = tasks.isolated(
     () => tasks.cancel_when(
@@ -54,13 +54,9 @@ fn run(job: Job, changed: tasks.Notify) -> Report {
 fn take_turns(plan: Plan) -> Report? {
   var progress = Progress.new()
   while not plan.is_complete(progress) {
-    check_memory()
+    memory.check_room_for(:simulation)
     progress = try cores.compute(() => plan.take_turn(progress))
   }
 
   plan.report(progress)
-}
-
-pub fn check_memory() {
-  if not memory.has_room(:simulation) { fail Refusal.server_full }
 }

@@ -23,7 +23,7 @@ pub const options: listener.Options = listener.Options {
 
 // However the connection ends, its handles are dropped and its simulations are canceled.
 pub fn handle_connection(edit connection: listener.Connection) {
-  if not memory.has_room_for_newcomer() { fail listener.EndReason.full }
+  if not memory.has_room_for(:newcomer) { fail listener.EndReason.full }
 
   _hold = memory.hold(:connection)
   changed = tasks.Notify.new()
@@ -116,14 +116,14 @@ pub fn send_goodbye(socket: net.Conn, reason: listener.EndReason) {
   }
 
   _ = Net.write(socket, goodbye)
-  if reason is :full and not memory.has_room(:newcomer) { close_promptly(socket) }
+  if reason is :full and not memory.has_room_for(:patient_goodbye) { close_promptly(socket) }
 }
 
 // The listener would wait seconds for the client to leave, and a crowd of those takes memory too.
 // Closing resets a client whose request is unread, so this waits for that while there's room.
 fn close_promptly(socket: net.Conn) {
   Net.shutdown(socket)
-  if memory.has_room(:goodbye) {
+  if memory.has_room_for(:brief_goodbye) {
     _ = tasks.limit_waits(1s, () => Net.wait_for_any([socket.id()], []))
   }
 

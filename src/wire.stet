@@ -78,7 +78,10 @@ pub fn Wire.send(edit self, edit connection: Connection, reply: Str) {
     @unflushed += piece.size
     if @unflushed > max_unflushed {
       // Small replies go faster together, so more may be held back while there's room.
-      if piece.size > max_unflushed or not memory.has_room(:growth) { connection.flush() }
+      if piece.size > max_unflushed or not memory.has_room_for(:held_back_replies) {
+        connection.flush()
+      }
+
       @unflushed = 0
     }
   }
