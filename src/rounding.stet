@@ -1,13 +1,19 @@
-// How far floating-point rounding may have moved a result, to first order. A simulation allows for
-// that, or errors that cancel to exactly zero would seldom be confirmed.
+// A result's allowance is how far floating-point rounding may have moved it, to first order.
+// Without one, a simulation would seldom confirm errors that cancel to exactly zero.
 import ./steps { Source, Step, Unary, trace_ratio }
 import ./trial { Trial }
 
-// What the trials of one quantity have in common.
+// The steps that vary have to be this many times the size of what's allowed for constants, or large
+// constants that cancel could excuse any result. It follows `trace_ratio` because only a trace
+// needs excusing: the estimate drops one while the trials still show it, but it counts any larger
+// remainder as uncertainty.
+const constant_rounding_ratio = trace_ratio
+
+// What's needed to work out the allowance of any trial of one quantity.
 pub type Rounding {
   varies: List<Bool>,  // for each step, whether it has a source behind it
   estimate_weights: List<F64>,
-  pub readonly of_estimate: F64,
+  pub readonly estimate_allowance: F64,
 }
 
 pub fn Rounding.new(trial: Trial) -> Rounding {
@@ -34,11 +40,21 @@ pub fn Rounding.new(trial: Trial) -> Rounding {
     if varies[at] { total += step_rounding(trial.steps[at], values[at], weight) }
   }
 
-  Rounding { varies, estimate_weights, of_estimate: if total.is_finite() { total } else { 0.0 } }
+  Rounding {
+    varies,
+    estimate_weights,
+    estimate_allowance: if total.is_finite() { total } else { 0.0 },
+  }
 }
 
-// The latest trial's own rounding. It's none if the result is infinitely sensitive to some step.
-pub fn Rounding.of_trial(self, trial: Trial) -> F64? {
+// Whether the latest trial is `distance` out for some other reason than rounding. A step is rounded
+// by about half of what it's allowed, so the larger allowance covers the trial and the estimate.
+pub inline fn Rounding.cannot_explain(self, trial: Trial, distance: F64) -> Bool {
+  distance > @estimate_allowance and distance > (@trial_allowance(trial) else 0.0)
+}
+
+// The latest trial's allowance. It's none if the result is infinitely sensitive to some step.
+pub fn Rounding.trial_allowance(self, trial: Trial) -> F64? {
   var total = 0.0, from_constants = 0.0
   for at, weight in weigh_steps(trial, @varies, trial.values) {
     if @varies[at] {
@@ -52,8 +68,11 @@ pub fn Rounding.of_trial(self, trial: Trial) -> F64? {
     }
   }
 
-  // Large constants that cancel could otherwise excuse any result.
-  total += min(from_constants, max(total, @of_estimate) / (F64.epsilon() * trace_ratio))
+  // An allowance is the last bit of its steps, so dividing by epsilon gives their size.
+  total += min(
+    from_constants,
+    max(total, @estimate_allowance) / (F64.epsilon() * constant_rounding_ratio),
+  )
   if total.is_finite() { total } else { none }
 }
 

@@ -21,12 +21,12 @@ const steps_per_turn = 1_000_000
 // The fraction of the estimated uncertainty by which a simulation may differ and still agree.
 const tolerance = 0.05
 
-// How many of a batch's trials have their rounding measured.
-const rounding_samples = 64
+// How many of a batch's trials have their allowance for rounding worked out.
+const allowance_samples = 64
 
-// A batch is allowed the rounding that covers this fraction of those. The worst of them may have
+// A batch gets the allowance that's enough for this fraction of those. The worst of them may have
 // divided by almost nothing, and its rounding would excuse any disagreement in all the others.
-const rounding_coverage = 0.9
+const allowance_quantile = 0.9
 
 pub type Trials = Int where batch_size <= it <= 1_000_000_000
 
@@ -149,8 +149,8 @@ type Tally {
   spread: F64 = 0.0,  // the root of the sum of squared distances from the mean
   low: F64 = 0.0,
   high: F64 = 0.0,
-  rounding: F64 = 0.0,
-  missed: Int = 0,  // how many were seen to miss the certificate's interval, or an exact value
+  allowance: F64 = 0.0,  // for rounding, in the mean and the standard deviation
+  missed: Int = 0,       // how many were seen to miss the certificate's interval, or an exact value
 }
 
 // `offsets` has how far each trial so far fell from the estimated value. `missed` counts those that
@@ -159,7 +159,7 @@ type Batch {
   size: Int,
   rng: random.Rng,
   offsets: List<F64> = [],
-  roundings: List<F64> = [],
+  sampled_allowances: List<F64> = [],
   missed: Int = 0,
 }
 
@@ -179,9 +179,7 @@ fn Batch.run(
   if half_width is some(promised) {
     for _ in 0..count {
       miss = @add_trial(edit trial, rounding, estimated, uses_dof).abs() - promised
-
-      // A step is rounded by about half of what it's allowed, so the larger of these covers both.
-      if miss > rounding.of_estimate and miss > (rounding.of_trial(trial) else 0.0) { @missed += 1 }
+      if rounding.cannot_explain(trial, miss) { @missed += 1 }
     }
   } else {
     for _ in 0..count {
@@ -200,8 +198,8 @@ inline fn Batch.add_trial(
 ) -> F64 {
   offset = trial.run(edit @rng, uses_dof) - estimated
   @offsets.push(offset)
-  if @offsets.size <= rounding_samples and rounding.of_trial(trial) is some(found) {
-    @roundings.push(found)
+  if @offsets.size <= allowance_samples and rounding.trial_allowance(trial) is some(allowance) {
+    @sampled_allowances.push(allowance)
   }
 
   offset
@@ -212,8 +210,8 @@ fn Batch.tally(self) -> Tally {
   spread = numbers.root_sum_square(@offsets.map(offset => offset - mean))
   some([low, high]) = sorted.quantiles(@offsets, [unbiased(0.025, @size), unbiased(0.975, @size)])
     else panic("the difference of two finite numbers isn't NaN")
-  rounding = sorted.quantiles(@roundings, [rounding_coverage])?.first() else 0.0
-  Tally { batches: 1, trials: @size, mean, spread, low, high, rounding, missed: @missed }
+  allowance = sorted.quantiles(@sampled_allowances, [allowance_quantile])?.first() else 0.0
+  Tally { batches: 1, trials: @size, mean, spread, low, high, allowance, missed: @missed }
 }
 
 // On average, the kth of n sorted draws has k / (n + 1) of the distribution below it. `quantiles`
@@ -228,7 +226,7 @@ fn Tally.merge(edit self, batch: Tally) {
   @mean += shift * weight
   @low += (batch.low - @low) * weight
   @high += (batch.high - @high) * weight
-  @rounding = max(@rounding, batch.rounding)
+  @allowance = max(@allowance, batch.allowance)
   @missed += batch.missed
   @batches += batch.batches
   @trials += batch.trials
@@ -236,9 +234,8 @@ fn Tally.merge(edit self, batch: Tally) {
 
 fn Tally.standard_deviation(self) -> F64 { @spread / F64(@trials - 1).sqrt() }
 
-// Rounding is allowed for, or errors that cancel to exactly zero would seldom be confirmed.
 fn Tally.agrees_with(self, uncertainty: F64) -> Bool {
-  allowed = tolerance * uncertainty + @rounding
+  allowed = tolerance * uncertainty + @allowance
   @mean.abs() <= allowed and @standard_deviation().is_near(uncertainty, allowed)
 }
 

@@ -161,7 +161,7 @@ test "a report doesn't depend on where its turns ended" {
 fn rounding_of(subject: Quantity) -> F64? {
   var one = Trial.new(subject), rng = random.new(1)
   _ = one.run(edit rng)
-  (try Rounding.new(one).of_trial(one)) / F64.epsilon()
+  (try Rounding.new(one).trial_allowance(one)) / F64.epsilon()
 }
 
 test "each step is allowed an error in its last bit, scaled by its effect on the result" {
