@@ -46,6 +46,38 @@ pub data Report is Json {
   covered: F64? = none,
 }
 
+// What a simulation is checking, which decides how it draws, what it counts and when it agrees.
+type Check =
+  | estimate               // The trials should have its mean and its uncertainty.
+  | exact_estimate         // It has no uncertainty, so it also agrees if no trial strays from it.
+  | certificate(Interval)  // Enough trials should be inside. Only this one draws by `dof`.
+
+fn Check.new(quantity: Quantity, requested_unit: Text?, coverage: Coverage?) -> Check {
+  if coverage is some(asked) {
+    return :certificate(Interval.new(quantity, requested_unit, asked))
+  }
+
+  if quantity.uncertainty() == 0.0 { :exact_estimate } else { :estimate }
+}
+
+// How far each trial may fall from the estimated value, or none if only their summary matters now.
+fn Check.max_offset(self, has_strayed: Bool) -> F64? {
+  match self {
+    :estimate => none
+    :exact_estimate => if has_strayed { none } else { 0.0 }
+    :certificate(interval) => interval.half_width
+  }
+}
+
+fn Check.agrees(self, tally: Tally, uncertainty: F64) -> Bool {
+  match self {
+    :estimate => tally.agrees_with(uncertainty)
+    // Rare trials may round far worse than the rest, but errors have canceled if that's all.
+    :exact_estimate => tally.agrees_with(uncertainty) or not tally.has_strayed
+    :certificate(interval) => tally.meets(interval.coverage)
+  }
+}
+
 // What a certificate promises. `expanded` is in the report's unit, and `half_width` in base units.
 type Interval { coverage: Coverage, expanded: F64, half_width: F64 }
 
@@ -64,8 +96,7 @@ pub type Plan {
   seed: Int,
   symbol: Text,
   unit: Unit,
-  interval: Interval?,
-  is_exact: Bool,  // whether the estimate has no uncertainty
+  check: Check,
 }
 
 pub fn Plan.new(
@@ -76,8 +107,8 @@ pub fn Plan.new(
   coverage: Coverage? = none,
 ) -> Plan {
   (symbol, unit) = units.for_report(quantity, requested_unit)
-  interval = coverage.map(asked => Interval.new(quantity, requested_unit, asked))
-  Plan { quantity, trials, seed, symbol, unit, interval, is_exact: quantity.uncertainty() == 0.0 }
+  check = Check.new(quantity, requested_unit, coverage)
+  Plan { quantity, trials, seed, symbol, unit, check }
 }
 
 // What a simulation keeps from one turn to the next.
@@ -96,9 +127,7 @@ pub fn Plan.take_turn(self, before: Progress) -> Progress {
   while trials_left > 0 and not @is_complete(progress) {
     var batch = progress.unfinished.take() else @next_batch(progress.tally)
     count = min(trials_left, batch.trials_left())
-    is_still_exact = @is_exact and progress.tally.missed + batch.missed == 0
-    half_width = @interval?.half_width else if is_still_exact { 0.0 } else { none }
-    batch.run(edit trial, rounding, count, quantity.value, half_width, @interval is not none)
+    batch.run(edit trial, rounding, count, quantity.value, @check)
     trials_left -= count
     if batch.trials_left() == 0 {
       progress.tally.merge(batch.tally())
@@ -112,7 +141,11 @@ pub fn Plan.take_turn(self, before: Progress) -> Progress {
 
 fn Plan.next_batch(self, tally: Tally) -> Batch {
   batches_left = @trials / batch_size - tally.batches
-  Batch { size: (@trials - tally.trials) / batches_left, rng: random.stream(@seed, tally.batches) }
+  Batch {
+    size: (@trials - tally.trials) / batches_left,
+    rng: random.stream(@seed, tally.batches),
+    has_strayed: tally.has_strayed,
+  }
 }
 
 pub fn Plan.report(self, progress: Progress) -> Report {
@@ -120,13 +153,9 @@ pub fn Plan.report(self, progress: Progress) -> Report {
 
   tally = progress.tally
   quantity: Quantity = @quantity
+  interval = if @check is :certificate(promised) { promised } else { none }
   Report {
-    agrees: if @interval is some(interval) {
-      tally.meets(interval.coverage)
-    } else {
-      // Rare trials may round far worse than the rest, but errors have canceled if that's all.
-      tally.agrees_with(quantity.uncertainty()) or (@is_exact and tally.missed == 0)
-    },
+    agrees: @check.agrees(tally, quantity.uncertainty()),
     mean: @unit.value_from_base(quantity.value + tally.mean),
     uncertainty: @unit.from_base(tally.standard_deviation()),
     low: @unit.value_from_base(quantity.value + tally.low),
@@ -134,9 +163,9 @@ pub fn Plan.report(self, progress: Progress) -> Report {
     unit: @symbol,
     trials: tally.trials,
     seed: @seed,
-    coverage: @interval?.coverage,
-    expanded: @interval?.expanded,
-    covered: @interval.map(_ => F64(tally.trials - tally.missed) / F64(tally.trials)),
+    coverage: interval?.coverage,
+    expanded: interval?.expanded,
+    covered: interval.map(_ => F64(tally.trials - tally.missed) / F64(tally.trials)),
   }
 }
 
@@ -149,37 +178,40 @@ type Tally {
   spread: F64 = 0.0,  // the root of the sum of squared distances from the mean
   low: F64 = 0.0,
   high: F64 = 0.0,
-  allowance: F64 = 0.0,  // for rounding, in the mean and the standard deviation
-  missed: Int = 0,       // how many were seen to miss the certificate's interval, or an exact value
+  allowance: F64 = 0.0,       // for rounding, in the mean and the standard deviation
+  // Neither of these counts a distance that rounding can explain.
+  missed: Int = 0,            // how many fell outside a certificate's interval
+  has_strayed: Bool = false,  // whether any differed from an exact estimate
 }
 
-// `offsets` has how far each trial so far fell from the estimated value. `missed` counts those that
-// fell outside the interval by more than their own rounding and the estimate's.
 type Batch {
   size: Int,
   rng: random.Rng,
-  offsets: List<F64> = [],
+  offsets: List<F64> = [],  // how far each trial so far fell from the estimated value
   sampled_allowances: List<F64> = [],
-  missed: Int = 0,
+  missed: Int = 0,    // as in a Tally
+  has_strayed: Bool,  // as in a Tally, but for earlier batches too, since one stray settles it
 }
 
 fn Batch.trials_left(self) -> Int { @size - @offsets.size }
 
-// There are two loops, each with its trial inlined, so that a simulation with no interval doesn't
-// pay for checking one.
+// There are two loops, each with its trial inlined, so that a check with no limit doesn't pay for
+// one. A third loop would stop the draws from being inlined, which slows them all.
 fn Batch.run(
   edit self,
   edit trial: Trial,
   rounding: Rounding,
   count: Int,
   estimated: F64,
-  half_width: F64?,
-  uses_dof: Bool,
+  check: Check,
 ) {
-  if half_width is some(promised) {
+  if check.max_offset(@has_strayed) is some(limit) {
+    is_certificate = check is :certificate(_)
     for _ in 0..count {
-      miss = @add_trial(edit trial, rounding, estimated, uses_dof).abs() - promised
-      if rounding.cannot_explain(trial, miss) { @missed += 1 }
+      offset = @add_trial(edit trial, rounding, estimated, uses_dof: is_certificate)
+      if rounding.cannot_explain(trial, offset.abs() - limit) {
+        if is_certificate { @missed += 1 } else { @has_strayed = true }
+      }
     }
   } else {
     for _ in 0..count {
@@ -211,7 +243,17 @@ fn Batch.tally(self) -> Tally {
   some([low, high]) = sorted.quantiles(@offsets, [unbiased(0.025, @size), unbiased(0.975, @size)])
     else panic("the difference of two finite numbers isn't NaN")
   allowance = sorted.quantiles(@sampled_allowances, [allowance_quantile])?.first() else 0.0
-  Tally { batches: 1, trials: @size, mean, spread, low, high, allowance, missed: @missed }
+  Tally {
+    batches: 1,
+    trials: @size,
+    mean,
+    spread,
+    low,
+    high,
+    allowance,
+    missed: @missed,
+    has_strayed: @has_strayed,
+  }
 }
 
 // On average, the kth of n sorted draws has k / (n + 1) of the distribution below it. `quantiles`
@@ -228,6 +270,7 @@ fn Tally.merge(edit self, batch: Tally) {
   @high += (batch.high - @high) * weight
   @allowance = max(@allowance, batch.allowance)
   @missed += batch.missed
+  @has_strayed = @has_strayed or batch.has_strayed
   @batches += batch.batches
   @trials += batch.trials
 }
