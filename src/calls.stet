@@ -180,7 +180,7 @@ fn new_source(handle: Handle, call: protocol.Measure) -> Quantity {
     dof: call.dof,
   }
 
-  quantity.measure(handle, source, unit.dimension, unit.has_offset())
+  quantity.measure(handle, source, unit.dimension, unit.scale)
 }
 
 fn standard_uncertainty(call: protocol.Measure) -> F64 {
@@ -196,9 +196,8 @@ fn new_average(handle: Handle, call: protocol.Average) -> Quantity {
   claim if units.is_celsius(call.unit) and succeeds { units.is_celsius_reading(result) }
 
   unit = units.parse(call.unit)
-  for reading in call.readings { unit.check_reading(reading) }
-
-  (mean, uncertainty) = readings.average(call.readings, unit.offset)
+  absolute = call.readings.map(reading => unit.scale.to_absolute_exactly(reading))
+  (mean, uncertainty) = readings.average(absolute)
   source = Source {
     value: unit.to_base(mean),
     uncertainty: unit.to_base(uncertainty),
@@ -206,7 +205,7 @@ fn new_average(handle: Handle, call: protocol.Average) -> Quantity {
     dof: F64(call.readings.size - 1),
   }
 
-  quantity.measure(handle, source, unit.dimension, unit.has_offset())
+  quantity.measure(handle, source, unit.dimension, unit.scale)
 }
 
 fn run_binary(edit bench: Bench, operation: Binary, call: protocol.Operands) -> OneHandle {

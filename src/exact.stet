@@ -11,8 +11,6 @@ pub fn of(number: F64) -> Number {
 }
 
 pub fn sum(first: F64, second: F64) -> Number {
-  if second == 0.0 { return of(first) }
-
   (left, right) = (of(first), of(second))
   var places = max(left.places(), right.places())
   var digits = left.scaled(places).add(right.scaled(places))

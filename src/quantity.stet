@@ -1,5 +1,6 @@
 // A measured quantity. Each one carries all that it depends on, so it stays whole whatever becomes
 // of the quantities that it was derived from.
+import ./celsius { Rise, Scale }
 import ./dimension { Dimension }
 import ./handles { Handle }
 import ./numbers
@@ -13,9 +14,7 @@ pub type Quantity {
   // For each source, how far the value moves when that source is one standard uncertainty too high.
   // The sign is what lets shared errors cancel.
   pub readonly contributions: Map<Handle, F64>,
-  // How far the value would rise, to first order, if every degC reading behind it rose by a degree.
-  // It's none if there's no such reading. It may not be finite, since it never refuses arithmetic.
-  pub readonly celsius_rise: F64?,
+  pub readonly celsius_rise: Rise,
   // A step appears once however often it's used.
   pub readonly recipe: Recipe,
   pub readonly last_step: Handle,
@@ -35,7 +34,7 @@ pub fn measure(
   id: Handle,
   source: Source,
   dimension: Dimension,
-  is_celsius: Bool = false,
+  scale: Scale = :absolute,
 ) -> Quantity {
   require source.value.is_finite(), source.uncertainty.is_finite()
 
@@ -60,7 +59,7 @@ pub fn measure(
     recipe[id] = :source(Frozen.of(source))
   }
 
-  celsius_rise = if is_celsius { 1.0 } else { none }
+  celsius_rise = celsius.rise_of_reading(scale)
   Quantity { value: source.value, dimension, contributions, celsius_rise, recipe, last_step: id }
 }
 
@@ -132,13 +131,9 @@ pub fn combine(id: Handle, operation: Binary, left: Quantity, right: Quantity) -
   dimension = operation.dimension(left.dimension, right.dimension)
   value = finite(operation.value(left.value, right.value))
   contributions = combine_contributions(operation, left, right)
-  celsius_rise = if left.celsius_rise is none and right.celsius_rise is none {
-    none
-  } else {
-    (left_rise, right_rise) = (left.celsius_rise else 0.0, right.celsius_rise else 0.0)
-    operation.error(left.value, right.value, left_rise, right_rise)
-  }
-
+  celsius_rise = celsius.rise_of_binary(
+    operation, left.value, right.value, left.celsius_rise, right.celsius_rise,
+  )
   step = Step.binary(operation, left.last_step, right.last_step)
   recipe = recipes.with_step(recipes.merged(left.recipe, right.recipe), id, step)
   Quantity { value, dimension, contributions, celsius_rise, recipe, last_step: id }
@@ -201,13 +196,7 @@ pub fn apply(id: Handle, function: Unary, operand: Quantity) -> Quantity {
     contributions[source] = finite(function.error(operand.value, contribution))
   }
 
-  // If the operand doesn't move then nor does the result, even at the root of an exact zero.
-  celsius_rise = operand.celsius_rise.map(rise => if rise == 0.0 {
-    0.0
-  } else {
-    function.error(operand.value, rise)
-  })
-
+  celsius_rise = celsius.rise_of_unary(function, operand.value, operand.celsius_rise)
   recipe = recipes.with_step(operand.recipe, id, :unary(function, operand.last_step))
   Quantity { value, dimension, contributions, celsius_rise, recipe, last_step: id }
 }

@@ -5,15 +5,16 @@ import ./exact { power_of_ten }
 
 pub type Readings = List<F64> where it.size >= 2, "must have at least two numbers"
 
-// Returns the mean, and its standard uncertainty s/√n, with `offset` added to each reading.
-pub fn average(readings: Readings, offset: F64 = 0.0) -> (F64, F64) {
-  decimals = readings.map(reading => exact.sum(reading, offset))
+// Returns the mean, and its standard uncertainty s/√n.
+pub fn average(readings: [exact.Number]) -> (F64, F64) {
+  require readings.size >= 2
+
   var places = 0
-  for decimal in decimals { places = max(places, decimal.places()) }
+  for reading in readings { places = max(places, reading.places()) }
 
   var sum = Integer.from_int(0), sum_of_squares = Integer.from_int(0)
-  for decimal in decimals {
-    whole = decimal.scaled(places)
+  for reading in readings {
+    whole = reading.scaled(places)
     sum = sum.add(whole)
     sum_of_squares = sum_of_squares.add(whole.mul(whole))
   }

@@ -1,7 +1,7 @@
 // Units, as clients write them. Numbers are converted to SI base units on the way in and back on
 // the way out, so the arithmetic only has to know dimensions.
+import ./celsius { Scale }
 import ./dimension { Dimension, Exponent, dimensionless }
-import ./exact
 import ./handles { Handle }
 import ./quantity { Quantity }
 import ./refusal { Refusal }
@@ -13,7 +13,7 @@ pub type Unit {
   pub readonly dimension: Dimension,
   decades: Int = 0,
   factor: F64 = 1.0,
-  pub readonly offset: F64 = 0.0,  // how far its zero is above the base unit's
+  pub readonly scale: Scale = :absolute,
 }
 
 fn define(exponents: [Exponent; 7], decades: Int = 0, factor: F64 = 1.0) -> Unit {
@@ -26,8 +26,8 @@ const time: [Exponent; 7] = [0, 0, 1, 0, 0, 0, 0]
 const temperature: [Exponent; 7] = [0, 0, 0, 0, 1, 0, 0]
 const pressure: [Exponent; 7] = [1, -1, -2, 0, 0, 0, 0]
 
-// This unit stands alone, since its offset has no meaning in a product or with a prefix.
-const celsius: Unit = Unit { ..define(temperature), offset: 273.15 }
+// This unit stands alone, since its scale has no meaning in a product or with a prefix.
+const degree_celsius: Unit = Unit { ..define(temperature), scale: :celsius }
 
 // The units that may have a prefix.
 table metric_unit(symbol: Str) -> Unit? {
@@ -93,7 +93,7 @@ fn look_up(symbol: Str) -> Unit? {
 
 // Reads a unit such as kg*m/s^2. A * after a / is refused, since people read a/b*c both ways.
 pub fn parse(text: Str) -> Unit {
-  if text is "degC" | "°C" { return celsius }
+  if text is "degC" | "°C" { return degree_celsius }
 
   var unit = Unit { dimension: dimensionless }
   (above, below) = text.cut('/')
@@ -104,34 +104,6 @@ pub fn parse(text: Str) -> Unit {
 
   unit
 }
-
-pub spec fn is_celsius(symbol: Str) -> Bool { symbol == "degC" or symbol == "°C" }
-
-pub spec fn is_celsius_reading(quantity: Quantity) -> Bool {
-  quantity.dimension == celsius.dimension and quantity.celsius_rise is some(rise) and rise == 1.0
-}
-
-// Returns the symbol and the unit to report a quantity in, which is its base unit by default.
-pub fn for_report(quantity: Quantity, requested: Text?) -> (Text, Unit) {
-  symbol = requested else quantity.dimension.symbol()
-  unit = parse(symbol)
-  if unit.dimension != quantity.dimension { fail Refusal.incompatible_units }
-
-  // A quantity minus itself has to be zero, and an offset would make it -273.15 degC.
-  if quantity.is_self_difference() { return (symbol, Unit { ..unit, offset: 0.0 }) }
-  if unit.has_offset() and not is_temperature(quantity) { fail Refusal.not_a_temperature }
-  (symbol, unit)
-}
-
-// Each reading in degC brought an offset, and a report takes just one away. That suits a result
-// that rises as its readings do, but not their sum or their difference.
-fn is_temperature(quantity: Quantity) -> Bool {
-  rise = quantity.celsius_rise else return true
-  0.5 < rise < 1.5
-}
-
-// Only degC has one.
-pub fn Unit.has_offset(self) -> Bool { @offset != 0.0 }
 
 // `term` is a symbol with an optional exponent, such as cm^3. A `sign` of -1 divides by it.
 fn Unit.multiply_by(edit self, term: Str, sign: Int) {
@@ -147,25 +119,21 @@ fn Unit.multiply_by(edit self, term: Str, sign: Int) {
   @factor = check_range(@factor * other.factor.powi(power))
 }
 
-// Refuses a reading that's below absolute zero. One in kelvin may be a negative correction.
-pub fn Unit.check_reading(self, reading: F64) {
-  if @has_offset() and reading < -@offset { fail Refusal.out_of_range }
+// Returns the symbol and the unit to report a quantity in, which is its base unit by default.
+pub fn for_report(quantity: Quantity, requested: Text?) -> (Text, Unit) {
+  symbol = requested else quantity.dimension.symbol()
+  unit = parse(symbol)
+  if unit.dimension != quantity.dimension { fail Refusal.incompatible_units }
+
+  scale = unit.scale.for_report(quantity.celsius_rise, quantity.is_self_difference())
+  (symbol, Unit { ..unit, scale })
 }
 
-pub fn Unit.value_to_base(self, reading: F64) -> F64 {
-  @check_reading(reading)
-  @to_base(shift(reading, @offset))
-}
+pub fn Unit.value_to_base(self, reading: F64) -> F64 { @to_base(@scale.to_absolute(reading)) }
 
-pub fn Unit.value_from_base(self, value: F64) -> F64 { shift(@from_base(value), -@offset) }
+pub fn Unit.value_from_base(self, value: F64) -> F64 { @scale.from_absolute(@from_base(value)) }
 
-// The sum is of decimal digits, so that 20.1 degC reads back as 20.1.
-fn shift(number: F64, offset: F64) -> F64 {
-  if offset == 0.0 { return number }
-  exact.sum(number, offset).to_float() else panic("an offset is too small to overflow a float")
-}
-
-// This and `from_base` leave out the offset, as an uncertainty or a contribution needs.
+// This and `from_base` don't shift the number, as an uncertainty or a contribution needs.
 pub fn Unit.to_base(self, number: F64) -> F64 {
   if number == 0.0 { return 0.0 }
   move_point(check_range(number * @factor), @decades)
@@ -185,6 +153,14 @@ fn move_point(number: F64, decades: Int) -> F64 {
 pub fn check_range(product: F64) -> F64 {
   if product == 0.0 or not product.is_finite() { fail Refusal.out_of_range }
   product
+}
+
+pub spec fn is_celsius(symbol: Str) -> Bool { symbol == "degC" or symbol == "°C" }
+
+pub spec fn is_celsius_reading(quantity: Quantity) -> Bool {
+  quantity.dimension == degree_celsius.dimension
+    and quantity.celsius_rise is some(rise)
+    and rise == 1.0
 }
 
 // **Temperatures.** Neither the sum nor the difference of two readings in degC is reported in degC.

@@ -81,11 +81,12 @@ test "a reading in degC is 273.15 more in K, and comes back with its digits" (na
 test "a temperature converts at absolute zero and at a float's limits" {
   largest = F64.max_value()
   for (reading, kelvin) in [(-273.15, 0.0), (-273.149999999, 1e-9), (largest, largest)] {
-    expect celsius.value_to_base(reading) == kelvin and celsius.value_from_base(kelvin) == reading
+    expect degree_celsius.value_to_base(reading) == kelvin
+      and degree_celsius.value_from_base(kelvin) == reading
   }
 
-  expect celsius.value_to_base(5e-324) == 273.15
-  expect celsius.value_from_base(-largest) == -largest
-  expect celsius.value_to_base(-273.15000000000003) fails :out_of_range
-  expect celsius.value_from_base(F64.infinity()) fails :out_of_range
+  expect degree_celsius.value_to_base(5e-324) == 273.15
+  expect degree_celsius.value_from_base(-largest) == -largest
+  expect degree_celsius.value_to_base(-273.15000000000003) fails :out_of_range
+  expect degree_celsius.value_from_base(F64.infinity()) fails :out_of_range
 }
