@@ -229,12 +229,13 @@ pub fn Quantity.source(self, id: Handle) -> read Source {
   source
 }
 
-// **Zero.** A quantity minus itself is exactly zero, with zero uncertainty.
-pub fn minus_itself_is_zero(id: Handle, quantity: Quantity) -> Bool {
+// **Zero.** A quantity minus itself is exactly zero, with zero uncertainty. Nothing calls this:
+// it's here to be proved.
+pub proof fn minus_itself_is_zero(id: Handle, quantity: Quantity) {
   require not quantity.recipe.has(id)
 
-  claim succeeds and result
-
-  difference = combine(id, :subtract, quantity, quantity)
-  difference.value == 0.0 and difference.uncertainty() == 0.0
+  claim not (combine(id, :subtract, quantity, quantity) fails _)
+  claim if combine(id, :subtract, quantity, quantity) returns difference {
+    difference.value == 0.0 and difference.uncertainty() == 0.0
+  }
 }

@@ -155,6 +155,8 @@ pub fn check_range(product: F64) -> F64 {
   product
 }
 
+// The rest is only for proofs, and none of it runs.
+
 pub spec fn is_celsius(symbol: Str) -> Bool { symbol == "degC" or symbol == "°C" }
 
 pub spec fn is_celsius_reading(quantity: Quantity) -> Bool {
@@ -164,20 +166,18 @@ pub spec fn is_celsius_reading(quantity: Quantity) -> Bool {
 }
 
 // **Temperatures.** Neither the sum nor the difference of two readings in degC is reported in degC.
-pub fn refuses_two_readings(
+pub proof fn refuses_two_readings(
   id: Handle,
   operation: Binary,
   left: Quantity,
   right: Quantity,
   symbol: Text,
-) -> Bool {
-  proved require is_celsius_reading(left), is_celsius_reading(right), is_celsius(symbol)
+) {
+  require is_celsius_reading(left), is_celsius_reading(right), is_celsius(symbol)
   require operation is :add or (operation is :subtract and left.last_step != right.last_step)
   require not left.recipe.has(id), not right.recipe.has(id)
 
-  claim if succeeds { result }
-
-  combined = quantity.combine(id, operation, left, right)
-  _ = for_report(combined, symbol) catch reason { return reason is :not_a_temperature }
-  false
+  claim if quantity.combine(id, operation, left, right) returns combined {
+    for_report(combined, symbol) fails :not_a_temperature
+  }
 }
