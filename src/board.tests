@@ -1,10 +1,10 @@
-import ./dimension { dimensionless }
-import ./handles { Handle }
-import ./quantity
-import ./steps { Source }
+import ./build
+import ./handles { Handles }
+
+with Handles = handles.Counter.new()
 
 fn Board.submit_any(edit self, request: Int) -> Refusal? {
-  weight = quantity.measure(Handle(1), Source { value: 1.0, uncertainty: 1.0 }, dimensionless)
+  weight = build.measure(1.0, 1.0)
   @submit(RequestId(request), Plan.new(Frozen.of(weight), 10_000, 1, none))
 }
 

@@ -1,6 +1,7 @@
 // Each call, as a client sees it.
 import json
 import server/scenarios
+import ./build
 import ./client { call, combine, describe, measure, with_server }
 
 with scenarios
@@ -261,7 +262,7 @@ test "degC doesn't mix with other units" {
 
 fn average_of(hundredths: [Int], unit: Str) -> (F64, F64) {
   values = hundredths.map(reading => F64.from_decimal(reading, -2))
-  mean = new_average(Handle(1), protocol.Average { readings: values, unit })
+  mean = build.average(values, unit)
   (mean.value, mean.uncertainty())
 }
 
@@ -269,7 +270,7 @@ test "readings have exactly the same average in degC as in K" (
   first: i8,
   second: i8,
   rest: List<i8>,
-) {
+) with Handles = handles.Counter.new() {
   all = (rest + [first, second]).map(reading => Int(reading))
   expect average_of(all, "degC") == average_of(all.map(reading => reading + 27315), "K")
 }
@@ -284,41 +285,33 @@ type Term = plain(Reading) | root_of_product(Reading, Reading) | square_over(Rea
 // A reading in degC is taken `raised_by` degrees higher.
 fn Reading.build(self, raised_by: F64) -> Quantity {
   (unit, zero) = if @is_celsius { ("degC", raised_by) } else { ("K", 273.15) }
-  (handle, value) = (Handles.next(), zero + F64(@degrees))
+  value = zero + F64(@degrees)
   match @thermometer {
-    :exact => new_source(handle, protocol.Measure { value, uncertainty: 0.0, unit, dof: none })
-    :uncertain => new_source(handle, protocol.Measure { value, uncertainty: 0.1, unit, dof: none })
-    :averaged => new_average(handle, protocol.Average { readings: [value, value + 1.0], unit })
+    :exact => build.measure_in(value, 0.0, unit)
+    :uncertain => build.measure_in(value, 0.1, unit)
+    :averaged => build.average([value, value + 1.0], unit)
   }
-}
-
-fn binary(operation: Binary, left: Quantity, right: Quantity) -> Quantity {
-  quantity.combine(Handles.next(), operation, left, right)
 }
 
 fn Term.build(self, raised_by: F64) -> Quantity {
   match self {
     :plain(reading) => reading.build(raised_by)
     :root_of_product(first, second) => {
-      product = binary(:multiply, first.build(raised_by), second.build(raised_by))
-      quantity.apply(Handles.next(), :sqrt, product)
+      product = build.combine(:multiply, first.build(raised_by), second.build(raised_by))
+      build.apply(:sqrt, product)
     }
     :square_over(first, second) => {
-      square = quantity.apply(Handles.next(), :power(2), first.build(raised_by))
-      binary(:divide, square, second.build(raised_by))
+      square = build.apply(:power(2), first.build(raised_by))
+      build.combine(:divide, square, second.build(raised_by))
     }
   }
 }
 
-fn constant_of(value: F64, unit: Str) -> Quantity {
-  new_source(Handles.next(), protocol.Measure { value, uncertainty: 0.0, unit, dof: none })
-}
-
 fn weighted_sum(terms: [(Quarters, Term)], raised_by: F64) -> Quantity {
-  var total = constant_of(0.0, "K")
+  var total = build.measure_in(0.0, 0.0, "K")
   for (quarters, term) in terms {
-    weight = constant_of(F64(quarters) / 4.0, "1")
-    total = binary(:add, total, binary(:multiply, weight, term.build(raised_by)))
+    weight = build.measure_in(F64(quarters) / 4.0, 0.0, "1")
+    total = build.combine(:add, total, build.combine(:multiply, weight, term.build(raised_by)))
   }
 
   total
@@ -348,19 +341,19 @@ type Detour = times_and_over | over_and_times | added_and_subtracted(count: u8) 
 
 fn Detour.build(self, start: Quantity, extra: Quantity) -> Quantity {
   match self {
-    :times_and_over => binary(:divide, binary(:multiply, start, extra), extra)
-    :over_and_times => binary(:multiply, binary(:divide, start, extra), extra)
+    :times_and_over => build.combine(:divide, build.combine(:multiply, start, extra), extra)
+    :over_and_times => build.combine(:multiply, build.combine(:divide, start, extra), extra)
     :added_and_subtracted(count) => {
       var total = start
       for operation in [Binary.add, :subtract] {
-        for _ in 0..=Int(count) { total = binary(operation, total, extra) }
+        for _ in 0..=Int(count) { total = build.combine(operation, total, extra) }
       }
 
       total
     }
     :root_of_square => {
-      square = quantity.apply(Handles.next(), :power(2), binary(:multiply, start, extra))
-      binary(:divide, quantity.apply(Handles.next(), :sqrt, square), extra)
+      square = build.apply(:power(2), build.combine(:multiply, start, extra))
+      build.combine(:divide, build.apply(:sqrt, square), extra)
     }
   }
 }
@@ -371,8 +364,8 @@ test "however a source cancels, it contributes exactly 0, and doesn't set dof" (
   exponent: i8,
 ) with Handles = handles.Counter.new() {
   values = [1, 7].map(step => F64.from_decimal(Int(digits) + step, exponent))
-  extra = new_average(Handles.next(), protocol.Average { readings: values, unit: "1" })
-  total = detour.build(constant_of(3.3, "1"), extra)
+  extra = build.average(values, "1")
+  total = detour.build(build.measure_in(3.3, 0.0, "1"), extra)
   expect total.contributions.get(extra.last_step) == 0.0
   expect certificate.of(total, none, 0.9545).dof is none
 }

@@ -1,9 +1,9 @@
 // Certificates, as a client sees them.
 import server/scenarios
+import ./build
 import ./client { average_weighings, call, combine, create, measure, with_server }
 import ./estimate { Estimate }
-import ./handles { Handle }
-import ./steps { Source }
+import ./handles { Handles }
 
 with scenarios
 
@@ -291,14 +291,13 @@ test "temperatures can be corrected, averaged by hand and divided by" {
 
 // Each part has a source's value, the digits and the decimal places of its uncertainty, and its
 // dof.
-test "only the value differs between degC and K" (parts: List<(i16, u16, u8, u8)>) {
-  dimension = units.parse("K").dimension
-  var total = quantity.measure(Handle(1), Source { value: 293.25, uncertainty: 0.0 }, dimension)
-  for at, (value, digits, places, dof) in parts {
+test "only the value differs between degC and K" (parts: List<(i16, u16, u8, u8)>)
+    with Handles = handles.Counter.new() {
+  var total = build.measure_in(293.25, 0.0, "K")
+  for (value, digits, places, dof) in parts {
     uncertainty = F64.from_decimal(digits, -Int(places))
-    source = Source { value: F64(value) / 100.0, uncertainty, dof: F64(dof) + 1.0 }
-    term = quantity.measure(Handle(2 * at + 2), source, dimension)
-    total = quantity.combine(Handle(2 * at + 3), :subtract, term, total)
+    term = build.measure_in(F64(value) / 100.0, uncertainty, "K", F64(dof) + 1.0)
+    total = build.combine(:subtract, term, total)
   }
 
   quick = estimate.of(total, "degC")

@@ -3,14 +3,12 @@
 import json
 import tasks
 import server/scenarios
+import ./build
 import ./certificate { Certificate }
 import ./client { call, combine, create, measure, outcome, request, send, with_server }
-import ./dimension { dimensionless }
 import ./estimate { Estimate }
-import ./handles { Handle }
+import ./handles { Handles }
 import ./protocol { RequestId }
-import ./quantity
-import ./steps { Source }
 
 with scenarios
 
@@ -148,7 +146,7 @@ test "benches that use the same id at once don't get or cancel each other's simu
 
 // Runs a job that's canceled as soon as it waits for its first turn.
 fn run_and_cancel(changed: tasks.Notify) -> Report {
-  weight = quantity.measure(Handle(1), Source { value: 1.0, uncertainty: 1.0 }, dimensionless)
+  weight = build.measure(1.0, 1.0)
   expect Jobs.submit(RequestId(1), Plan.new(Frozen.of(weight), 2_000_000, 1, none)) is none
   job = Jobs.start_next() else panic("a job is waiting")
   (report, _) = tasks.all(() => run(job, changed), () => Jobs.cancel(RequestId(1)))
@@ -156,7 +154,7 @@ fn run_and_cancel(changed: tasks.Notify) -> Report {
 }
 
 // A client gets `canceled` whether or not the work stops, so this looks at the job itself.
-test "a canceled job stops before it has run all its trials" {
+test "a canceled job stops before it has run all its trials" with Handles = handles.Counter.new() {
   changed = tasks.Notify.new()
   with Jobs = Board.new(changed) { expect run_and_cancel(changed) fails :canceled }
 }

@@ -1,15 +1,10 @@
 // These use small quotas. test/run.stet reaches the real ones.
 import ./bench { Bench }
+import ./build { with_steps }
 import ./catalog { Catalog }
-import ./dimension { dimensionless }
-import ./handles { Handle }
-import ./steps { Source }
+import ./handles { Handle, Handles }
 
-fn with_steps(count: Int) -> Frozen<Quantity> {
-  var built = quantity.measure(Handle(1), Source { value: 1.0, uncertainty: 0.1 }, dimensionless)
-  for id in 2..=count { built = quantity.apply(Handle(id), :sqrt, built) }
-  Frozen.of(built)
-}
+with Handles = handles.Counter.new()
 
 test "a full bench refuses a quantity until it releases one" {
   var bench = Bench.new(each(Quota { quantities: 2 }, Quota { steps: 5 }))

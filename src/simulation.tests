@@ -1,26 +1,9 @@
 // The expected numbers here come from the distributions' formulas.
-import ./dimension { dimensionless }
+import ./build { apply, combine, measure, with_steps }
 import ./handles { Handles }
-import ./steps { Binary, Distribution, Dof, Source, Unary }
+import ./steps { Distribution, Unary }
 
 with Handles = handles.Counter.new()
-
-fn measure(
-  value: F64,
-  uncertainty: F64,
-  distribution: Distribution = :normal,
-  dof: Dof? = none,
-) -> Quantity {
-  quantity.measure(Handles.next(), Source { value, uncertainty, distribution, dof }, dimensionless)
-}
-
-fn combine(operation: Binary, left: Quantity, right: Quantity) -> Quantity {
-  quantity.combine(Handles.next(), operation, left, right)
-}
-
-fn apply(function: Unary, operand: Quantity) -> Quantity {
-  quantity.apply(Handles.next(), function, operand)
-}
 
 fn sample(
   subject: Quantity,
@@ -134,16 +117,10 @@ test "a long simulation takes several turns, each with new draws" {
   expect not second.tally.mean.is_near(first.tally.mean, 1e-9)
 }
 
-fn with_steps(count: Int) -> Quantity {
-  var built = measure(1.0, 0.001)
-  for _ in 1..count { built = apply(:power(1), built) }
-  built
-}
-
 // Simulations get equal numbers of turns, so that's only fair if the turns are alike.
 test "a turn is about a million steps, whatever the quantity and the size of its batches" {
   (steps, trials) = each((1, 5_000_000), (99, 39_999), (101, 29_999), (400, 19_999), (350, 30_000))
-  plan = Plan.new(Frozen.of(with_steps(steps)), trials, 1, none)
+  plan = Plan.new(with_steps(steps), trials, 1, none)
   var progress = Progress.new(), turns = 0
   while not plan.is_complete(progress) {
     progress = plan.take_turn(progress)
