@@ -1,22 +1,11 @@
 // Certificates, as a client sees them.
 import server/scenarios
 import ./build
-import ./client { average_weighings, call, combine, create, measure, with_server }
+import ./client { average_weighings, call, certify, combine, create, measure, with_server }
 import ./estimate { Estimate }
 import ./handles { Handles }
 
 with scenarios
-
-fn certify(bench: Str, handle: Int, unit: Str, more_fields: Str = "") -> Certificate {
-  fields = "'handle':{handle},'unit':'{unit}'"
-  reply = call(bench, "certify", fields + more_fields)
-  found = json.try_decode<Certificate>(reply) else panic("{reply}")
-  quick = json.try_decode<Estimate>(call(bench, "estimate", fields)) else panic("no estimate")
-  expect (found.value, found.uncertainty, found.unit)
-    == (quick.value, quick.uncertainty, quick.unit)
-  expect found.expanded == found.k * found.uncertainty
-  found
-}
 
 fn Certificate.summary(self) -> (Int?, F64, Text) { (@dof, @k, @statement) }
 

@@ -2,8 +2,10 @@
 // the name of a connection, which stays open.
 import json
 import server/scenarios { write_bytes }
+import ./certificate { Certificate }
 import ./estimate { Estimate }
 import ./main
+import ./simulation { Report }
 
 pub fn with_server(scenario: fn()) {
   scenarios.run(main.main, settings: ["--listen", "127.0.0.1:8090"], scenario)
@@ -21,6 +23,20 @@ pub fn request(id: Int, op: Str, fields: Str) -> Text {
 pub fn outcome(line: Str) -> Text {
   reply = json.parse(line) catch _ { panic("this isn't a reply: {line}") }
   reply.at("error").at("code").as_text() else reply.at("result").json()
+}
+
+// Lists each reply's id and outcome, in order, and then "closed" if the server hung up.
+pub fn exchange(bench: Str, bytes: [u8]) -> List<Text> {
+  arrived = write_bytes(bench, bytes, 1s)
+  text = arrived.bytes().into_text() else panic("a reply isn't UTF-8")
+  var replies = text.lines().map(line => "{id_of(line)} {outcome(line)}")
+  if arrived.is_closed() { replies.push("closed") }
+  replies
+}
+
+fn id_of(line: Str) -> Text {
+  reply = json.parse(line) catch _ { panic("this isn't a reply: {line}") }
+  reply.root().get("id")?.json() else "no id:"
 }
 
 pub fn call(bench: Str, op: Str, fields: Str) -> Text {
@@ -52,4 +68,22 @@ pub fn describe(bench: Str, handle: Int) -> Text {
   found = json.try_decode<Estimate>(reply) else return reply
   sources = found.breakdown.map(entry => (Int(entry.source), entry.contribution))
   "{found.value} ± {found.uncertainty} {found.unit} from {sources}"
+}
+
+// Gets a certificate, and checks it against the estimate.
+pub fn certify(bench: Str, handle: Int, unit: Str, more_fields: Str = "") -> Certificate {
+  fields = "'handle':{handle},'unit':'{unit}'"
+  reply = call(bench, "certify", fields + more_fields)
+  found = json.try_decode<Certificate>(reply) else panic("{reply}")
+  quick = json.try_decode<Estimate>(call(bench, "estimate", fields)) else panic("no estimate")
+  expect (found.value, found.uncertainty, found.unit)
+    == (quick.value, quick.uncertainty, quick.unit)
+  expect found.expanded == found.k * found.uncertainty
+  found
+}
+
+// Runs a simulation with the seed 1.
+pub fn report_on(bench: Str, handle: Int, fields: Str) -> Report {
+  reply = call(bench, "simulate", "'handle':{handle},'seed':1,{fields}")
+  json.try_decode<Report>(reply) else panic("{reply}")
 }

@@ -4,8 +4,9 @@ import json
 import tasks
 import server/scenarios
 import ./build
-import ./certificate { Certificate }
-import ./client { call, combine, create, measure, outcome, request, send, with_server }
+import ./client {
+  call, certify, combine, create, exchange, measure, outcome, report_on, request, send, with_server,
+}
 import ./estimate { Estimate }
 import ./handles { Handles }
 import ./protocol { RequestId }
@@ -16,13 +17,12 @@ fn simulate_request(id: Int, handle: Int, seed: Int = 1) -> Text {
   request(id, "simulate", "'handle':{handle},'trials':10000,'seed':{seed}")
 }
 
-// Sends the requests together, and lists the replies in order of id. A report is shown by its seed.
-fn exchange(bench: Str, requests: [Text]) -> List<Text> {
-  send(bench, requests.join(""))
-    .lines()
-    .map(line => {
-      id = Int(protocol.find_id(line) else panic("a reply has no id"))
-      seed = json.try_decode<Report>(outcome(line))?.seed else return "{id} {outcome(line)}"
+// Lists the replies in order of id. A report is shown by its seed.
+fn send_together(bench: Str, requests: [Text]) -> List<Text> {
+  exchange(bench, requests.join(""))
+    .map(reply => {
+      (id, some(answer)) = reply.cut(' ') else panic("the server hung up")
+      seed = json.try_decode<Report>(answer)?.seed else return reply
       "{id} seed {seed}"
     })
     .sorted()
@@ -87,8 +87,10 @@ test "a simulation that can't be run is refused" {
 test "a simulation outlives its handle" {
   with_server(() => {
     weight = measure("a", 100.0, 1.0, "g")
-    expect exchange("a", [simulate_request(1, weight), request(2, "release", "'handle':{weight}")])
-      == ["1 seed 1", `2 {}`]
+    expect send_together("a", [
+      simulate_request(1, weight),
+      request(2, "release", "'handle':{weight}"),
+    ]) == ["1 seed 1", `2 {}`]
   })
 }
 
@@ -121,7 +123,7 @@ test "whether a cancel or its simulation wins, each is answered once and the id 
       request(2, "cancel", "'request':1"),
       simulate_request(1, weight, seed: 2),
     ]
-    replies = simulate(only: [], () => exchange("a", requests))
+    replies = simulate(only: [], () => send_together("a", requests))
     expect replies == ["1 canceled", "1 seed 2", `2 {}`]
       or replies == ["1 seed 1", "1 seed 2", "2 unknown_request"]
     expect send("a", "") == ""
@@ -135,9 +137,9 @@ test "benches that use the same id at once don't get or cancel each other's simu
     (a, b, c) = simulate(
       only: [],
       () => tasks.all(
-        () => exchange("a", [simulate_request(1, x, seed: 5)]),
-        () => exchange("b", [simulate_request(1, y, seed: 6)]),
-        () => exchange("c", [request(2, "cancel", "'request':1")]),
+        () => send_together("a", [simulate_request(1, x, seed: 5)]),
+        () => send_together("b", [simulate_request(1, y, seed: 6)]),
+        () => send_together("c", [request(2, "cancel", "'request':1")]),
       ),
     )
     expect a == ["1 seed 5"] and b == ["1 seed 6"] and c == ["2 unknown_request"]
@@ -159,26 +161,21 @@ test "a canceled job stops before it has run all its trials" with Handles = hand
   with Jobs = Board.new(changed) { expect run_and_cancel(changed) fails :canceled }
 }
 
-fn report_on(handle: Int, fields: Str) -> Report {
-  reply = call("a", "simulate", "'handle':{handle},'seed':1,{fields}")
-  json.try_decode<Report>(reply) else panic("{reply}")
-}
-
 test "an average's certificate is checked by Student's t, and its estimate by the normal" {
   with_server(() => {
     mean = client.average_weighings("a")
-    checked = report_on(mean, "'unit':'mg','coverage':0.9545")
-    certified = json.try_decode<Certificate>(call("a", "certify", "'handle':{mean},'unit':'mg'"))
-    expect checked.agrees and checked.coverage == 0.9545 and checked.expanded == certified?.expanded
+    checked = report_on("a", mean, "'unit':'mg','coverage':0.9545")
+    certified = certify("a", mean, "mg")
+    expect checked.agrees and checked.coverage == 0.9545 and checked.expanded == certified.expanded
     expect checked.expanded is some(expanded) and expanded.is_near(0.0405879, 5e-8)
     expect checked.covered is some(covered) and covered.is_near(0.9545, 0.002)
     expect checked.low.is_near(0.2107, 0.002) and checked.high.is_near(0.2893, 0.002)
 
-    plain = report_on(mean, "'unit':'mg'")
+    plain = report_on("a", mean, "'unit':'mg'")
     expect plain.agrees and plain.covered is none
     expect plain.low.is_near(0.2223, 0.002) and plain.high.is_near(0.2777, 0.002)
 
-    nothing = report_on(combine("a", "subtract", mean, mean), "'coverage':0.9545")
+    nothing = report_on("a", combine("a", "subtract", mean, mean), "'coverage':0.9545")
     expect nothing.agrees and nothing.covered == 1.0
   })
 }
@@ -186,23 +183,18 @@ test "an average's certificate is checked by Student's t, and its estimate by th
 test "a skewed quantity's certificate covers too little" {
   with_server(() => {
     skewed = create("a", "exp", "'handle':{measure("a", 0.0, 0.5, "1")}")
-    report = report_on(skewed, "'coverage':0.9545")
+    report = report_on("a", skewed, "'coverage':0.9545")
     expect report.expanded == 1.0 and not report.agrees
     expect report.covered is some(covered) and covered.is_near(0.917, 0.002)
   })
 }
 
-fn certificate_of(handle: Int, unit: Str) -> Certificate {
-  reply = call("a", "certify", "'handle':{handle},'unit':'{unit}'")
-  json.try_decode<Certificate>(reply) else panic("{reply}")
-}
-
 test "a product of two uncertain zeros is certified as exact, and its simulation disagrees" {
   with_server(() => {
     product = combine("a", "multiply", measure("a", 0.0, 2.0, "ppm/K"), measure("a", 0.0, 0.5, "K"))
-    expect certificate_of(product, "ppm").statement == "(0 ± 0) ppm"
+    expect certify("a", product, "ppm").statement == "(0 ± 0) ppm"
 
-    report = report_on(product, "'unit':'ppm'")
+    report = report_on("a", product, "'unit':'ppm'")
     expect report.uncertainty.is_near(1.0, 0.01) and not report.agrees
   })
 }
@@ -211,9 +203,9 @@ test "with two readings, a huge draw overflows exp when its certificate is check
   with_server(() => {
     pair = create("a", "average", "'readings':[-0.05,0.05],'unit':'1'")
     factor = create("a", "exp", "'handle':{pair}")
-    found = certificate_of(factor, "1")
+    found = certify("a", factor, "1")
     expect found.dof == 1 and found.statement == "(1.00 ± 0.70)"
-    expect report_on(factor, "'unit':'1'").agrees
+    expect report_on("a", factor, "'unit':'1'").agrees
     expect call("a", "simulate", "'handle':{factor},'seed':1,'coverage':0.9545")
       == "undefined_trial"
   })
@@ -225,8 +217,8 @@ test "a reference and its weighings that both cancel agree" {
     weighings = create("a", "average", "'readings':[0.21,0.25],'unit':'mg'")
     excess = combine("a", "subtract", combine("a", "add", reference, weighings), reference)
     nothing = combine("a", "subtract", excess, weighings)
-    expect report_on(nothing, "'unit':'mg'").agrees
-    expect report_on(nothing, "'coverage':0.999").agrees
+    expect report_on("a", nothing, "'unit':'mg'").agrees
+    expect report_on("a", nothing, "'coverage':0.999").agrees
   })
 }
 
@@ -253,16 +245,16 @@ test "a seeded simulation with no coverage keeps its answer" {
 test "a temperature is simulated in degC" {
   with_server(() => {
     room = measure("a", 20.1, 0.05, "degC")
-    plain = report_on(room, "'unit':'degC'")
+    plain = report_on("a", room, "'unit':'degC'")
     expect plain.agrees and plain.unit == "degC"
     expect plain.mean.is_near(20.1, 0.001) and plain.uncertainty.is_near(0.05, 0.001)
     expect plain.low.is_near(20.002, 0.001) and plain.high.is_near(20.198, 0.001)
 
-    checked = report_on(room, "'unit':'degC','coverage':0.9545")
+    checked = report_on("a", room, "'unit':'degC','coverage':0.9545")
     expect checked.agrees and checked.expanded == 0.1
     expect checked.covered is some(covered) and covered.is_near(0.9545, 0.002)
 
-    nothing = report_on(combine("a", "subtract", room, room), "'unit':'degC','trials':10000")
+    nothing = report_on("a", combine("a", "subtract", room, room), "'unit':'degC','trials':10000")
     expect (nothing.mean, nothing.uncertainty, nothing.low, nothing.high) == (0.0, 0.0, 0.0, 0.0)
   })
 }
@@ -274,8 +266,8 @@ test "a simulation in degC differs from one in K only by its shifted mean and en
     (skewed, coldest) = (combine("a", "multiply", mean, factor), measure("a", -273.15, 1.0, "degC"))
     for (handle, agrees) in [(mean, true), (skewed, false), (coldest, true)] {
       for fields in ["'trials':50000", "'trials':50000,'coverage':0.9545"] {
-        celsius = report_on(handle, "'unit':'°C',{fields}")
-        kelvin = report_on(handle, "'unit':'K',{fields}")
+        celsius = report_on("a", handle, "'unit':'°C',{fields}")
+        kelvin = report_on("a", handle, "'unit':'K',{fields}")
         expect celsius.agrees == agrees
         expect celsius == Report {
           ..kelvin,

@@ -1,7 +1,6 @@
 // What becomes of lines that aren't requests.
-import json
 import server/scenarios { checkpoint, send_sigterm, wait, write_bytes }
-import ./client { call, create, outcome, request, with_server }
+import ./client { call, create, exchange, request, with_server }
 
 with scenarios
 
@@ -11,20 +10,6 @@ const intact = `{"value":100,"uncertainty":0.5,"unit":"g","breakdown":[{"source"
 
 fn estimate_request(id: Int) -> Text { request(id, "estimate", "'handle':1,'unit':'g'") }
 fn release_request(id: Int) -> Text { request(id, "release", "'handle':1") }
-
-// Lists each reply's id and outcome, in order, and then "closed" if the server hung up.
-fn exchange(bench: Str, bytes: [u8]) -> List<Text> {
-  arrived = write_bytes(bench, bytes, 1s)
-  text = arrived.bytes().into_text() else panic("a reply isn't UTF-8")
-  var replies = text.lines().map(line => "{id_of(line)} {outcome(line)}")
-  if arrived.is_closed() { replies.push("closed") }
-  replies
-}
-
-fn id_of(line: Str) -> Text {
-  reply = json.parse(line) catch _ { panic("this isn't a reply: {line}") }
-  reply.root().get("id")?.json() else "no id:"
-}
 
 // Bench "a" measures the reference, which has to be intact after the scenario.
 fn with_reference(scenario: fn()) {
