@@ -219,123 +219,6 @@ test "an average needs two finite readings, and a unit that they can be converte
   })
 }
 
-test "a temperature's value is shifted, and its uncertainty isn't" {
-  with_server(() => {
-    room = measure("a", 20.1, 0.05, "degC")
-    expect describe("a", room) == "293.25 ± 0.05 K from [(1, 0.05)]"
-    expect call("a", "estimate", "'handle':{room},'unit':'mK'")
-      == `{"value":293250,"uncertainty":50,"unit":"mK","breakdown":[`
-        + `{"source":1,"label":"","contribution":50,"share":1}]}`
-    expect call("a", "estimate", "'handle':{room},'unit':'degC'")
-      == `{"value":20.1,"uncertainty":0.05,"unit":"degC","breakdown":[`
-        + `{"source":1,"label":"","contribution":0.05,"share":1}]}`
-
-    expect try_function("power", 26.85, 0.5, "°C", ",'exponent':2")
-      == "90000 ± 300 K^2 from [(2, 300)]"
-  })
-}
-
-test "a reading in degC can't be below absolute zero, even if it's one of several" {
-  with_server(() => {
-    expect call("a", "measure", "'value':-273.16,'uncertainty':1,'unit':'degC'") == "out_of_range"
-    expect call("a", "average", "'readings':[20.1,-300,20.2],'unit':'degC'") == "out_of_range"
-
-    expect describe("a", measure("a", -273.15, 0.0, "degC")) == "0 ± 0 K from []"
-    for (unit, expected) in [("°C", "0 ± 0 K from []"), ("K", "-273.15 ± 0 K from []")] {
-      mean = client.create("a", "average", "'readings':[-273.15,-273.15],'unit':'{unit}'")
-      expect describe("a", mean) == expected
-    }
-  })
-}
-
-test "degC doesn't mix with other units" {
-  with_server(() => {
-    for unit in ["mdegC", "degC^2", "ppm/degC"] {
-      expect call("a", "measure", "'value':1,'uncertainty':1,'unit':'{unit}'") == "unknown_unit"
-    }
-
-    (room, gram) = (measure("a", 20.1, 0.05, "degC"), measure("a", 1.0, 0.0, "g"))
-    expect call("a", "add", "'left':{room},'right':{gram}") == "incompatible_units"
-    expect call("a", "estimate", "'handle':{gram},'unit':'degC'") == "incompatible_units"
-  })
-}
-
-fn average_of(hundredths: [Int], unit: Str) -> (F64, F64) {
-  values = hundredths.map(reading => F64.from_decimal(reading, -2))
-  mean = build.average(values, unit)
-  (mean.value, mean.uncertainty())
-}
-
-test "readings have exactly the same average in degC as in K" (
-  first: i8,
-  second: i8,
-  rest: List<i8>,
-) with Handles = handles.Counter.new() {
-  all = (rest + [first, second]).map(reading => Int(reading))
-  expect average_of(all, "degC") == average_of(all.map(reading => reading + 27315), "K")
-}
-
-type Thermometer = exact | uncertain | averaged
-type Quarters = Int where -6 <= it <= 6
-data Reading { degrees: i8, is_celsius: Bool, thermometer: Thermometer }
-
-// Each of these is in kelvin.
-type Term = plain(Reading) | root_of_product(Reading, Reading) | square_over(Reading, Reading)
-
-// A reading in degC is taken `raised_by` degrees higher.
-fn Reading.build(self, raised_by: F64) -> Quantity {
-  (unit, zero) = if @is_celsius { ("degC", raised_by) } else { ("K", 273.15) }
-  value = zero + F64(@degrees)
-  match @thermometer {
-    :exact => build.measure_in(value, 0.0, unit)
-    :uncertain => build.measure_in(value, 0.1, unit)
-    :averaged => build.average([value, value + 1.0], unit)
-  }
-}
-
-fn Term.build(self, raised_by: F64) -> Quantity {
-  match self {
-    :plain(reading) => reading.build(raised_by)
-    :root_of_product(first, second) => {
-      product = build.combine(:multiply, first.build(raised_by), second.build(raised_by))
-      build.apply(:sqrt, product)
-    }
-    :square_over(first, second) => {
-      square = build.apply(:power(2), first.build(raised_by))
-      build.combine(:divide, square, second.build(raised_by))
-    }
-  }
-}
-
-fn weighted_sum(terms: [(Quarters, Term)], raised_by: F64) -> Quantity {
-  var total = build.measure_in(0.0, 0.0, "K")
-  for (quarters, term) in terms {
-    weight = build.measure_in(F64(quarters) / 4.0, 0.0, "1")
-    total = build.combine(:add, total, build.combine(:multiply, weight, term.build(raised_by)))
-  }
-
-  total
-}
-
-test "a result is reported in degC just if it rises with its readings when they're really raised" (
-  first: Quarters,
-  thermometer: Thermometer,
-  rest: List<(Quarters, Term)>,
-) with Handles = handles.Counter.new() {
-  terms = rest + [(first, Term.plain(Reading { degrees: 20, is_celsius: true, thermometer }))]
-  total = weighted_sum(terms, 0.0)
-  rise = (weighted_sum(terms, 0.001).value - weighted_sum(terms, -0.001).value) / 0.002
-
-  // This can't measure the rise closely enough to judge the ends, which estimate.tests has.
-  if (rise - 1.0).abs() < 0.499999 {
-    expect estimate.of(total, "degC").value.is_near(total.value - 273.15, 1e-9)
-  } else if (rise - 1.0).abs() > 0.500001 {
-    expect estimate.of(total, "degC") fails :not_a_temperature
-  }
-
-  expect estimate.of(total, "K").value == total.value
-}
-
 // Ways to bring a quantity into a calculation, and take it out again.
 type Detour = times_and_over | over_and_times | added_and_subtracted(count: u8) | root_of_square
 

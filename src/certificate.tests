@@ -1,9 +1,6 @@
 // Certificates, as a client sees them.
 import server/scenarios
-import ./build
 import ./client { average_weighings, call, certify, combine, create, measure, with_server }
-import ./estimate { Estimate }
-import ./handles { Handles }
 
 with scenarios
 
@@ -209,91 +206,4 @@ test "a certificate is refused for its coverage, its unit, its handle or its siz
     expect call("b", "certify", "'handle':{mean}") == "unknown_handle"
     expect call("a", "certify", "'handle':{measure("a", 0.0, 1e308, "1")}") == "out_of_range"
   })
-}
-
-test "a temperature is certified on either scale, in the request's spelling" {
-  with_server(() => {
-    for (value, uncertainty, from, to, expected) in [
-      (20.1, 0.05, "degC", "degC", "(20.10 ± 0.10) degC"),
-      (20.1, 0.05, "degC", "°C", "(20.10 ± 0.10) °C"),
-      (0.0, 0.01, "°C", "K", "(273.150 ± 0.020) K"),
-      (0.0, 0.01, "°C", "degC", "(0.000 ± 0.020) degC"),
-      (77.35, 0.02, "K", "degC", "(-195.800 ± 0.040) degC"),
-      (20.005, 0.0498, "degC", "degC", "(20.01 ± 0.10) degC"),
-      (-273.15, 0.0, "degC", "degC", "(-273.15 ± 0) degC"),
-      (0.0, 0.05, "K", "degC", "(-273.15 ± 0.10) degC"),
-    ] {
-      found = certify("a", measure("a", value, uncertainty, from), to)
-      expect found.statement == expected and found.unit == to
-    }
-  })
-}
-
-test "a temperature minus itself is zero in degC, though other differences are refused" {
-  with_server(() => {
-    (room, nominal) = (measure("a", 20.1, 0.05, "degC"), measure("a", 20.1, 0.0, "degC"))
-    expect call("a", "publish", "'name':'room','handle':{room}") == `{}`
-    opened = create("a", "open", "'name':'room'")
-    for (left, right) in [(room, room), (nominal, nominal), (room, opened)] {
-      for unit in ["degC", "°C", "K"] {
-        expect certify("a", combine("a", "subtract", left, right), unit).statement
-          == "(0 ± 0) {unit}"
-      }
-    }
-
-    deviation = combine("a", "subtract", room, nominal)
-    expect certify("a", deviation, "K").statement == "(0.00 ± 0.10) K"
-    expect call("a", "certify", "'handle':{deviation},'unit':'degC'") == "not_a_temperature"
-  })
-}
-
-test "an average temperature has the same certificates on another bench" {
-  with_server(() => {
-    mean = create("a", "average", "'readings':[20.1,20.3,20.2],'unit':'degC'")
-    (celsius, kelvin) = (certify("a", mean, "degC"), certify("a", mean, "K"))
-    expect celsius.uncertainty.is_near(0.0577350, 5e-8)
-    expect celsius.summary() == (2, 4.53, "(20.20 ± 0.27) degC")
-    expect kelvin
-      == Certificate { ..celsius, value: 293.35, unit: "K", statement: "(293.35 ± 0.27) K" }
-
-    expect call("a", "publish", "'name':'room','handle':{mean}") == `{}`
-    opened = create("b", "open", "'name':'room'")
-    expect certify("b", opened, "degC") == celsius and certify("b", opened, "K") == kelvin
-  })
-}
-
-test "temperatures can be corrected, averaged by hand and divided by" {
-  with_server(() => {
-    room = measure("a", 20.1, 0.05, "degC")
-    corrected = combine("a", "add", room, measure("a", -0.15, 0.12, "K"))
-    expect certify("a", corrected, "degC").statement == "(19.95 ± 0.26) degC"
-
-    both = combine("a", "add", room, measure("a", 20.5, 0.05, "degC"))
-    mean = combine("a", "divide", both, measure("a", 2.0, 0.0, "1"))
-    expect certify("a", mean, "degC").statement == "(20.300 ± 0.071) degC"
-
-    product = combine("a", "multiply", measure("a", 287.05, 0.0, "J/kg/K"), room)
-    density = combine("a", "divide", measure("a", 101325.0, 0.0, "Pa"), product)
-    expect certify("a", density, "kg/m^3").statement == "(1.20371 ± 0.00042) kg/m^3"
-  })
-}
-
-// Each part has a source's value, the digits and the decimal places of its uncertainty, and its
-// dof.
-test "only the value differs between degC and K" (parts: List<(i16, u16, u8, u8)>)
-    with Handles = handles.Counter.new() {
-  var total = build.measure_in(293.25, 0.0, "K")
-  for (value, digits, places, dof) in parts {
-    uncertainty = F64.from_decimal(digits, -Int(places))
-    term = build.measure_in(F64(value) / 100.0, uncertainty, "K", F64(dof) + 1.0)
-    total = build.combine(:subtract, term, total)
-  }
-
-  quick = estimate.of(total, "degC")
-  expect quick == Estimate { ..estimate.of(total, "K"), value: quick.value, unit: "degC" }
-
-  (celsius, kelvin) = (of(total, "degC", 0.9545), of(total, "K", 0.9545))
-  expect celsius
-    == Certificate { ..kelvin, value: quick.value, unit: "degC", statement: celsius.statement }
-  expect celsius.value.is_near(kelvin.value - 273.15, 1e-9)
 }

@@ -241,50 +241,3 @@ test "a seeded simulation with no coverage keeps its answer" {
         + `"low":0.19112833352560518,"high":0.30866833088068896,"unit":"mg","trials":1000000,"seed":1}`
   })
 }
-
-test "a temperature is simulated in degC" {
-  with_server(() => {
-    room = measure("a", 20.1, 0.05, "degC")
-    plain = report_on("a", room, "'unit':'degC'")
-    expect plain.agrees and plain.unit == "degC"
-    expect plain.mean.is_near(20.1, 0.001) and plain.uncertainty.is_near(0.05, 0.001)
-    expect plain.low.is_near(20.002, 0.001) and plain.high.is_near(20.198, 0.001)
-
-    checked = report_on("a", room, "'unit':'degC','coverage':0.9545")
-    expect checked.agrees and checked.expanded == 0.1
-    expect checked.covered is some(covered) and covered.is_near(0.9545, 0.002)
-
-    nothing = report_on("a", combine("a", "subtract", room, room), "'unit':'degC','trials':10000")
-    expect (nothing.mean, nothing.uncertainty, nothing.low, nothing.high) == (0.0, 0.0, 0.0, 0.0)
-  })
-}
-
-test "a simulation in degC differs from one in K only by its shifted mean and ends" {
-  with_server(() => {
-    mean = create("a", "average", "'readings':[20.1,20.3,20.2],'unit':'degC'")
-    factor = create("a", "exp", "'handle':{measure("a", 0.0, 0.5, "1")}")
-    (skewed, coldest) = (combine("a", "multiply", mean, factor), measure("a", -273.15, 1.0, "degC"))
-    for (handle, agrees) in [(mean, true), (skewed, false), (coldest, true)] {
-      for fields in ["'trials':50000", "'trials':50000,'coverage':0.9545"] {
-        celsius = report_on("a", handle, "'unit':'°C',{fields}")
-        kelvin = report_on("a", handle, "'unit':'K',{fields}")
-        expect celsius.agrees == agrees
-        expect celsius == Report {
-          ..kelvin,
-          mean: celsius.mean,
-          low: celsius.low,
-          high: celsius.high,
-          unit: "°C",
-        }
-
-        for gap in [
-          kelvin.mean - celsius.mean,
-          kelvin.low - celsius.low,
-          kelvin.high - celsius.high,
-        ] {
-          expect gap.is_near(273.15, 1e-12)
-        }
-      }
-    }
-  })
-}

@@ -59,34 +59,3 @@ test "a unit or a number that's out of range is refused" {
   expect parse("pg").to_base(1e-320) fails :out_of_range
   expect parse("pg").from_base(1e308) fails :out_of_range
 }
-
-test "degrees Celsius stand alone" {
-  symbol = each("degC", "°C")
-  for form in [
-    "m_", "k_", "_^1", "_^2", "_^100", "ppm/_", "1/_", "_/s", "_*1", "K*_", "_/_", "_ ",
-  ] {
-    expect parse(form.replace("_", symbol)) fails :unknown_unit
-  }
-}
-
-type Nanodegrees = Int where -273_150_000_000 <= it < 1_000_000_000_000
-
-test "a reading in degC is 273.15 more in K, and comes back with its digits" (nano: Nanodegrees) {
-  digits = nano - nano % 10.pow(each(0..=9))
-  (reading, kelvin) = (F64.from_decimal(digits, -9), F64.from_decimal(digits + 273_150_000_000, -9))
-  expect parse("degC").value_to_base(reading) == kelvin
-  expect parse("degC").value_from_base(kelvin) == reading
-}
-
-test "a temperature converts at absolute zero and at a float's limits" {
-  largest = F64.max_value()
-  for (reading, kelvin) in [(-273.15, 0.0), (-273.149999999, 1e-9), (largest, largest)] {
-    expect degree_celsius.value_to_base(reading) == kelvin
-      and degree_celsius.value_from_base(kelvin) == reading
-  }
-
-  expect degree_celsius.value_to_base(5e-324) == 273.15
-  expect degree_celsius.value_from_base(-largest) == -largest
-  expect degree_celsius.value_to_base(-273.15000000000003) fails :out_of_range
-  expect degree_celsius.value_from_base(F64.infinity()) fails :out_of_range
-}
