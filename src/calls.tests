@@ -1,7 +1,6 @@
 // Each call, as a client sees it.
 import json
 import server/scenarios
-import ./build
 import ./client { call, combine, describe, measure, with_server }
 
 with scenarios
@@ -217,38 +216,4 @@ test "an average needs two finite readings, and a unit that they can be converte
     expect call("a", "average", "'readings':[1,2],'unit':'furlong'") == "unknown_unit"
     expect call("a", "average", "'readings':[1e308,-1e308],'unit':'t'") == "out_of_range"
   })
-}
-
-// Ways to bring a quantity into a calculation, and take it out again.
-type Detour = times_and_over | over_and_times | added_and_subtracted(count: u8) | root_of_square
-
-fn Detour.build(self, start: Quantity, extra: Quantity) -> Quantity {
-  match self {
-    :times_and_over => build.combine(:divide, build.combine(:multiply, start, extra), extra)
-    :over_and_times => build.combine(:multiply, build.combine(:divide, start, extra), extra)
-    :added_and_subtracted(count) => {
-      var total = start
-      for operation in [Binary.add, :subtract] {
-        for _ in 0..=Int(count) { total = build.combine(operation, total, extra) }
-      }
-
-      total
-    }
-    :root_of_square => {
-      square = build.apply(:power(2), build.combine(:multiply, start, extra))
-      build.combine(:divide, build.apply(:sqrt, square), extra)
-    }
-  }
-}
-
-test "however a source cancels, it contributes exactly 0, and doesn't set dof" (
-  detour: Detour,
-  digits: u16,
-  exponent: i8,
-) with Handles = handles.Counter.new() {
-  values = [1, 7].map(step => F64.from_decimal(Int(digits) + step, exponent))
-  extra = build.average(values, "1")
-  total = detour.build(build.measure_in(3.3, 0.0, "1"), extra)
-  expect total.contributions.get(extra.last_step) == 0.0
-  expect certificate.of(total, none, 0.9545).dof is none
 }

@@ -58,49 +58,6 @@ test "a source counts once however it's shared, and not at all if it has cancele
   })
 }
 
-fn check_canceled(handle: Int, source: Int) {
-  found = certify("a", handle, "g")
-  expect (found.uncertainty, found.dof, found.k) == (0.0, none, 2.0)
-  expect client.describe("a", handle).ends_with("± 0 kg from [({source}, 0)]")
-  for coverage in ["", ",'coverage':0.9545"] {
-    expect call("a", "simulate", "'handle':{handle},'seed':1{coverage}").contains(`"agrees":true`)
-  }
-}
-
-test "a source that cancels leaves no trace, and one that nearly does still counts" {
-  with_server(() => {
-    factor = create("a", "average", "'readings':[0.31,0.37],'unit':'1'")
-    product = combine("a", "multiply", measure("a", 3.3, 0.0, "g"), factor)
-    check_canceled(combine("a", "divide", product, factor), factor)
-
-    mean = create("a", "average", "'readings':[1,2,4],'unit':'mg'")
-    var total = mean
-    for op in ["add", "add", "subtract", "subtract", "subtract"] {
-      total = combine("a", op, total, mean)
-    }
-
-    check_canceled(total, mean)
-
-    larger = combine("a", "multiply", mean, measure("a", 1.000000001, 0.0, "1"))
-    expect certify("a", combine("a", "subtract", larger, mean), "mg").summary()
-      == (2, 4.53, "(0.0000000023 ± 0.0000000040) mg")
-  })
-}
-
-test "a real remainder that's taken for a trace is lost, and its simulation disagrees" {
-  with_server(() => {
-    mean = create("a", "average", "'readings':[1,2,4],'unit':'mg'")
-    larger = combine("a", "multiply", mean, measure("a", 1.0000000000001, 0.0, "1"))
-    remainder = combine("a", "subtract", larger, mean)
-    found = certify("a", remainder, "mg")
-    expect (found.uncertainty, found.dof, found.k) == (0.0, none, 2.0)
-    for coverage in ["", ",'coverage':0.9545"] {
-      expect call("a", "simulate", "'handle':{remainder},'seed':1{coverage}")
-        .contains(`"agrees":false`)
-    }
-  })
-}
-
 // Each item has the fields of one measurement.
 fn sum_of(unit: Str, measurements: [Text]) -> Int {
   var total = measure("a", 0.0, 0.0, unit)

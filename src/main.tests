@@ -1,3 +1,4 @@
+// A connection's life: its own handles, its silences and a shutdown.
 import tasks
 import server/scenarios { checkpoint, send_sigterm, wait, write_bytes }
 import ./client { call, create, outcome, request, send, with_server }
@@ -44,24 +45,6 @@ test "a faulty request is refused, and the connection keeps its handles" {
     expect call("a", "measure", "'value':'NaN','uncertainty':1,'unit':'g'") == "bad_request"
     expect call("a", "measure", "'value':1,'uncertainty':-1,'unit':'g'") == "negative_uncertainty"
     expect call("a", "release", "'handle':{weight}") == `{}`
-  })
-}
-
-test "a line with no id closes a new connection, and the lines after it aren't run" {
-  with_server(() => {
-    reply = write_bytes("a", "hello\n" + request(1, "measure", reading), 1s)
-    expect outcome(reply.bytes().utf8_lossy()) == "bad_request"
-    expect reply.is_closed()
-  })
-}
-
-test "a line that's too long, or is never finished, closes a new connection" {
-  with_server(() => {
-    expect outcome(send("a", " ".repeat(4097) + "\n")) == "line_too_long"
-
-    expect send("b", `{"id":1,`) == ""
-    wait(61s)
-    expect outcome(send("b", "")) == "timed_out"
   })
 }
 

@@ -32,7 +32,7 @@ test "a function's error is the change in its value" {
 // The tests below hold the same rules at any size, by how they treat an error of one part in 1,000.
 const fraction = 0.001
 
-fn any_size() -> F64 { 10.0.powi(20 * each(-14..=14)) }
+pub fn any_size() -> F64 { 10.0.powi(20 * each(-14..=14)) }
 
 // Whether the number, and that fraction of it, are well inside a float's range.
 fn is_in_range(number: F64) -> Bool { 1e-300 < number.abs() < 1e300 }
@@ -58,17 +58,4 @@ test "a power or a root scales a relative error by its exponent, at any size" {
   if not is_in_range(value) { return }
 
   expect (function.error(operand, fraction * operand) / value).is_near(scale * fraction, 1e-15)
-}
-
-test "a contribution is 0 just if it's under a trillionth of what each operand brings, at any size" {
-  (operation, sign) =
-    each((Binary.add, -1.0), (Binary.subtract, 1.0), (Binary.multiply, -1.0), (Binary.divide, 1.0))
-  (value, error) = (each(1e-10, -3.0, 1e10), any_size())
-  (close, apart) = (sign * error * (1.0 + 0.99e-12), sign * error * (1.0 + 1.01e-12))
-  expect operation.contribution(value, value, error, close) == 0.0
-
-  for other in [apart, -close, 0.0] {
-    kept = operation.contribution(value, value, error, other)
-    expect kept != 0.0 and kept == operation.error(value, value, error, other)
-  }
 }

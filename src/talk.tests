@@ -1,6 +1,6 @@
-// What becomes of lines that aren't requests.
+// How lines are read, and what becomes of those that aren't requests.
 import server/scenarios { checkpoint, send_sigterm, wait, write_bytes }
-import ./client { call, create, exchange, request, with_server }
+import ./client { call, create, exchange, outcome, request, send, with_server }
 
 with scenarios
 
@@ -22,7 +22,7 @@ fn with_reference(scenario: fn()) {
 
 test "a failed reading is refused, and the bench keeps its handles" {
   with_reference(() => {
-    expect client.send("a", request(2, "measure", "'value':NaN,'uncertainty':0.03,'unit':'mg'"))
+    expect send("a", request(2, "measure", "'value':NaN,'uncertainty':0.03,'unit':'mg'"))
       == `{"id":null,"error":{"code":"bad_request","message":"must be JSON, which doesn't allow NaN `
         + `or Infinity (send null or a string), but has one at byte 31"}}`
         + "\n"
@@ -50,7 +50,7 @@ test "unreadable lines are refused in their places, and blank ones are ignored" 
 
 test "a line that's too long is refused once, and the request at its end isn't carried out" {
   with_reference(() => {
-    expect client.send("a", " ".repeat(5000) + release_request(2))
+    expect send("a", " ".repeat(5000) + release_request(2))
       == `{"id":null,"error":{"code":"line_too_long","message":"the limit is 4096 bytes"}}` + "\n"
   })
 }
@@ -87,6 +87,24 @@ test "a simulation outlasts an unreadable line" {
 test "a blank line is ignored on a new connection" {
   with_server(() => {
     expect exchange("a", "\n" + request(1, "measure", reference)) == [`1 {"handle":1}`]
+  })
+}
+
+test "a line with no id closes a new connection, and the lines after it aren't run" {
+  with_server(() => {
+    reply = write_bytes("a", "hello\n" + request(1, "measure", reference), 1s)
+    expect outcome(reply.bytes().utf8_lossy()) == "bad_request"
+    expect reply.is_closed()
+  })
+}
+
+test "a line that's too long, or is never finished, closes a new connection" {
+  with_server(() => {
+    expect outcome(send("a", " ".repeat(4097) + "\n")) == "line_too_long"
+
+    expect send("b", `{"id":1,`) == ""
+    wait(61s)
+    expect outcome(send("b", "")) == "timed_out"
   })
 }
 
