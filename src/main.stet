@@ -9,6 +9,7 @@ import server/listener
 import ./catalog { Published }
 import ./handles { Handles }
 import ./talk
+import ./wire
 
 data Options is cli.Cli {
   listen: net.Address,  // where benches connect
@@ -21,7 +22,7 @@ fn main() {
     has_listened = listener.serve(
       address.host,
       address.port,
-      talk.options,
+      wire.listener_options,
       port => Console.line("listening on {address.line_with_port(port)}"),
       connection => talk.handle_connection(edit connection),
       talk.send_goodbye,

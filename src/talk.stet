@@ -1,4 +1,4 @@
-// Handles one connection: it reads each request, and sends the replies.
+// The rules of one connection's conversation: what each line is answered with, and when it ends.
 import net
 import tasks
 import server/listener
@@ -8,18 +8,9 @@ import ./calls
 import ./jobs { Jobs }
 import ./memory
 import ./protocol
-import ./wire { SmallReads, Wire, max_line_size, stall_timeout }
+import ./wire { SmallReads, Wire, max_line_size }
 
 const too_long_message: Text = "the limit is {max_line_size} bytes"
-
-pub const options: listener.Options = listener.Options {
-  // A bench may be silent for hours while a weight settles, and would lose its handles if it were
-  // dropped. TCP keepalive drops one that's gone.
-  idle_timeout: forever,
-  read_timeout: stall_timeout,
-  shutdown_timeout: 4s,
-  limits: tasks.Limits { cpu: :per_slice(10s), memory: 64 << 20 },
-}
 
 // However the connection ends, its handles are dropped and its simulations are canceled.
 pub fn handle_connection(edit connection: listener.Connection) {
@@ -45,25 +36,20 @@ fn converse(edit connection: listener.Connection, changed: tasks.Notify) {
   }
 
   // Until a client has sent a well-formed request, it may be speaking some other protocol.
-  var bench = Bench.new(), wire = Wire.new(), is_established = false
+  var bench = Bench.new(), wire = Wire.new()
   loop {
-    invariant is_established or protocol.parse never returned _
+    invariant wire.is_established or protocol.parse never returned _
 
-    line = (if is_established {
-      next_line(edit connection, edit wire, changed)
-    } else {
-      newcomers_line(edit connection)
-    }) catch :too_long {
-      if not is_established { fail listener.EndReason.too_long }
+    line = next_line(edit connection, edit wire, changed) catch :too_long {
+      if not wire.is_established { fail listener.EndReason.too_long }
       wire.send(edit connection, protocol.failure(none, "line_too_long", too_long_message))
-      discard_long_line(edit connection, edit wire, changed)
       continue
     }
 
     if protocol.is_blank(line) { continue }
     request = protocol.parse(line) catch problem {
       id = protocol.find_id(line)
-      if id is none and not is_established {
+      if id is none and not wire.is_established {
         return wire.send(edit connection, protocol.goodbye("bad_request", "{problem}"))
       }
 
@@ -71,7 +57,7 @@ fn converse(edit connection: listener.Connection, changed: tasks.Notify) {
       continue
     }
 
-    is_established = true
+    wire.establish()
     wire.send(edit connection, calls.answer(edit bench, request))
   }
 }
@@ -85,20 +71,7 @@ fn next_line(
   loop {
     for reply in Jobs.take_replies() { wire.send(edit connection, reply) }
 
-    return wire.read_line_or(edit connection, changed, () => Jobs.has_reply()) else continue
-  }
-}
-
-// The listener reads for a client that isn't established, so that it can give its place to another.
-fn newcomers_line(edit connection: listener.Connection) -> List<u8> {
-  connection.mark_idle()  // A shutdown doesn't wait for a connection that is between requests.
-  connection.read_line(max_line_size)
-}
-
-fn discard_long_line(edit connection: listener.Connection, edit wire: Wire, changed: tasks.Notify) {
-  loop {
-    _ = next_line(edit connection, edit wire, changed) catch :too_long { continue }
-    return
+    return wire.read_line(edit connection, changed, () => Jobs.has_reply()) else continue
   }
 }
 
@@ -115,19 +88,5 @@ pub fn send_goodbye(socket: net.Conn, reason: listener.EndReason) {
     :stopped(_) | :closed | :aborted => return
   }
 
-  _ = Net.write(socket, goodbye)
-  if reason is :full and not memory.has_room_for(:patient_goodbye) { close_promptly(socket) }
-}
-
-// The listener would wait seconds for the client to leave, and a crowd of those takes memory too.
-// Closing resets a client whose request is unread, so this waits for that while there's room.
-fn close_promptly(socket: net.Conn) {
-  Net.shutdown(socket)
-  if memory.has_room_for(:brief_goodbye) {
-    _ = tasks.limit_waits(1s, () => Net.wait_for_any([socket.id()], []))
-  }
-
-  var request = List<u8>()
-  _ = Net.read_some(socket, edit request, max_line_size)
-  Net.close(socket)
+  wire.send_last_line(socket, goodbye, reason)
 }

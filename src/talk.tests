@@ -256,7 +256,7 @@ test "a minute's stall inside a line closes an established connection, however l
   with_server(() => {
     _ = create("a", "measure", reference)
 
-    // Until a line ends, the listener allows one more byte, which may be the CR of a CRLF.
+    // Until a line ends, a Wire allows one more byte, which may be the CR of a CRLF.
     expect exchange("a", " ".repeat(size)) == if size > 4097 { ["null line_too_long"] } else { [] }
     wait(55s)
     expect exchange("a", "") == []
