@@ -177,7 +177,7 @@ The proofs about recipes rest on no handle being used twice. The counter is prov
 - That `measure`, `average` and `simulate` use the fields that they're given, and the draws, the report and its verdict, with the allowance for rounding. That includes which trials count as covered.
 - Publishing, opening and withdrawing, and how much room a bench has left.
 - That each unreadable or overlong line gets one reply in its place, that a blank one gets none, and when a new connection is closed.
-- On the built server: that a line larger than its memory is discarded (test/long_line.stet); that a bench for which there's no room is told so (test/full.stet); the limits, that quick calls are answered while simulations run, and that simulations take fair turns (test/run.stet); that canceling or disconnecting stops the work (test/cancel.stet, which needs Linux); each request's refusal for lack of memory, and the recovery from it (test/memory.stet); and that a shortage of memory doesn't end an established connection (test/shortage.stet and test/crowd.stet), which rests on measured sizes.
+- On the built server: that a line larger than its memory is discarded (test/long_line.stet); that a bench for which there's no room is told so (test/connection_limit.stet); the limits, that quick calls are answered while simulations run, and that simulations take fair turns (test/largest_loads.stet); that canceling or disconnecting stops the work (test/cancel.stet, which needs Linux); each request's refusal for lack of memory, and the recovery from it (test/low_memory_refusals.stet); and that a shortage of memory doesn't end an established connection (test/low_memory_keeps_benches.stet and test/low_memory_keeps_a_crowd.stet), which rests on measured sizes.
 
 ## The code
 - `wire` reads lines and sends replies in little memory. `talk`, `protocol` and `calls` read a request and carry it out.

@@ -1,4 +1,4 @@
-// These use small quotas. test/run.stet reaches the real ones.
+// These use small quotas. test/largest_loads.stet reaches the real ones.
 import ./bench { Bench }
 import ./build { with_steps }
 import ./catalog { Catalog }

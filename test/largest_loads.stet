@@ -67,7 +67,7 @@ fn check_step_quota(port: net.Port) {
 }
 
 // Here there are far more endless simulations than the server can run at once.
-fn check_crowd(port: net.Port) {
+fn check_latecomers_simulation(port: net.Port) {
   var crowd = List<Client>(), latecomer = Client.new(port)
   for _ in 0..20 {
     var client = Client.new(port)
@@ -105,7 +105,7 @@ fn main() {
   check_largest_certificates(port)
   check_handle_quota(port)
   check_step_quota(port)
-  check_crowd(port)
+  check_latecomers_simulation(port)
   check_fair_turns(port)
 
   // Neither this bench's quick calls nor another's simulation have to wait for these to end.

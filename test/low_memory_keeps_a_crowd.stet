@@ -31,7 +31,7 @@ fn Load.lines(self, handle: Int) -> Text {
 
 // A whole crowd sends each load at once, stops inside the next line, and pauses before it reads.
 // The benches with the most to lose go on working meanwhile.
-fn check_crowd(benches: Int, is_full: Bool) {
+fn check_every_load(benches: Int, is_full: Bool) {
   (server, port) = start_small_server()
   var crowd = share_sum(port, 8, benches), fillers = fill_to_the_brim(port)
   if not is_full { _ = fillers.remove(0) }
@@ -56,6 +56,6 @@ fn check_crowd(benches: Int, is_full: Bool) {
 }
 
 fn main() {
-  check_crowd(600, is_full: true)
-  check_crowd(300, is_full: false)
+  check_every_load(600, is_full: true)
+  check_every_load(300, is_full: false)
 }
