@@ -29,6 +29,10 @@ pub fn start_server(
   (server, port)
 }
 
+pub fn start_small_server() -> (exec.Child, net.Port) {
+  start_server([exec.EnvVar { name: "STET_MEMORY", value: "64M" }])
+}
+
 pub fn stop_server(server: exec.Child) {
   if exec.stop(server, :term, 10s) is not :exited(0) { panic("the server didn't stop cleanly") }
 }
@@ -83,6 +87,14 @@ pub fn Client.receive(edit self, id: Int?) -> json.Doc {
 pub fn Client.call(edit self, op: Str, fields: Str) -> json.Doc {
   @send(0, op, fields)
   @receive(0)
+}
+
+// Makes a call that mustn't be refused.
+pub fn Client.check_accepted(edit self, op: Str, fields: Str) {
+  reply = @call(op, fields)
+  if reply.root().get("result") is none {
+    panic("{op} {fields} was refused: {reply.root().json()}")
+  }
 }
 
 pub fn Client.create(edit self, op: Str, fields: Str) -> Int {
@@ -145,49 +157,14 @@ pub fn had_room(reply: json.Doc) -> Bool {
   false
 }
 
-// Repeats a call until it's refused, and returns whether that was for lack of memory.
-pub fn repeat_until_refused(edit client: Client, op: Str, fields: Str) -> Bool {
-  loop {
-    for _ in 0..100 { client.send(0, op, fields) }
-    for _ in 0..99 { _ = had_room(client.receive(0)) }
-    last = client.receive(0)
-    if not had_room(last) {
-      return last.at("error").at("code").as_text() == "server_full"
-    }
-  }
-}
-
-pub fn start_small_server() -> (exec.Child, net.Port) {
-  start_server([exec.EnvVar { name: "STET_MEMORY", value: "64M" }])
-}
-
 pub fn publish(edit client: Client, name: Str, handle: Int) {
-  if not had_room(client.call("publish", "'name':'{name}','handle':{handle}")) {
-    panic("there's no room to publish {name}")
-  }
+  client.check_accepted("publish", "'name':'{name}','handle':{handle}")
 }
 
 // A bench, and the first handle that it got.
 pub data Holder { client: Client, handle: Int }
 
-pub fn Holder.check_intact(edit self) {
-  if not had_room(@client.call("certify", "'handle':{@handle}")) {
-    panic("a certificate was refused")
-  }
-}
-
-// Adds benches that each measure until they're refused, until one's first request is.
-pub fn fill_to_the_brim(port: net.Port) -> List<Holder> {
-  gram = "'value':1,'uncertainty':1,'unit':'g'"
-  var holders = List<Holder>()
-  loop {
-    var client = Client.new(port)
-    client.send(0, "measure", gram)
-    handle = client.receive_any().at("result").at("handle").as_int() else return holders
-    _ = repeat_until_refused(edit client, "measure", gram)
-    holders.push(Holder { client, handle })
-  }
-}
+pub fn Holder.check_intact(edit self) { @client.check_accepted("certify", "'handle':{@handle}") }
 
 // Returns benches that each hold the same sum of costly readings.
 pub fn share_sum(port: net.Port, sources: Int, benches: Int) -> List<Holder> {

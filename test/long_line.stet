@@ -1,9 +1,8 @@
 // Sends a line that's larger than all of the server's memory, while a simulation runs.
-import exec
 import ./harness { Client, check_refused }
 
 fn main() {
-  (server, port) = harness.start_server([exec.EnvVar { name: "STET_MEMORY", value: "64M" }])
+  (server, port) = harness.start_small_server()
   var client = Client.new(port)
   weight = client.create("measure", harness.reference)
   client.send(1, "simulate", "'handle':{weight},'trials':1000000000")

@@ -1,6 +1,7 @@
 // Checks that nothing a crowd of benches does can cost one its handles, when memory is short.
 import tasks
-import ./harness { fill_to_the_brim, request, share_sum, start_small_server }
+import ./fill
+import ./harness { request, share_sum, start_small_server }
 
 // Each way in which a bench can make the server take memory, and how many replies it's owed.
 table Load     | replies: Int {
@@ -33,7 +34,7 @@ fn Load.lines(self, handle: Int) -> Text {
 // The benches with the most to lose go on working meanwhile.
 fn check_every_load(benches: Int, is_full: Bool) {
   (server, port) = start_small_server()
-  var crowd = share_sum(port, 8, benches), fillers = fill_to_the_brim(port)
+  var crowd = share_sum(port, 8, benches), fillers = fill.until_a_newcomer_is_refused(port)
   if not is_full { _ = fillers.remove(0) }
 
   for load in Load.all {

@@ -1,20 +1,9 @@
 // Checks that a shortage of memory never costs a bench its connection, and so its handles.
-import net
 import tasks
+import ./fill
 import ./harness {
-  Client, Holder, costly_reading, fill_to_the_brim, had_room, publish, reading,
-  repeat_until_refused, request, share_sum, start_small_server, sum_of_readings,
-}
-
-// Adds benches that repeat a call, until the server is full. They hold its memory until dropped.
-fn fill_server(port: net.Port, op: Str, fields: Str) -> List<Client> {
-  var benches = List<Client>()
-  loop {
-    var client = Client.new(port)
-    is_full = repeat_until_refused(edit client, op, fields)
-    benches.push(client)
-    if is_full { return benches }
-  }
+  Client, Holder, costly_reading, had_room, publish, reading, request, share_sum,
+  start_small_server, sum_of_readings,
 }
 
 // A bench that has a lot to lose makes every kind of call, on a server that others have filled by
@@ -29,7 +18,7 @@ fn check_full_server(op: Str, fields: Str) {
   publish(edit bench, "weight", bench.create("measure", reading))
 
   simulated = busy.create("open", "'name':'large'")
-  var others = fill_server(port, op, fields)
+  var others = fill.until_a_bench_is_refused(port, op, fields)
   for id in 1..=8 {
     busy.send(id, "simulate", "'handle':{simulated},'trials':1000000000")
   }
@@ -47,13 +36,8 @@ fn check_full_server(op: Str, fields: Str) {
       _ = had_room(bench.call(call, arguments))
     }
 
-    if not had_room(bench.call("estimate", "'handle':{small}")) {
-      panic("a small estimate was refused")
-    }
-
-    if not had_room(bench.call("certify", "'handle':{large}")) {
-      panic("a certificate was refused")
-    }
+    bench.check_accepted("estimate", "'handle':{small}")
+    bench.check_accepted("certify", "'handle':{large}")
   }
 
   for edit other in others { _ = had_room(other.call("measure", reading)) }
@@ -79,9 +63,7 @@ fn check_large_replies() {
   }
 
   // There's room again once they've been read.
-  if not had_room(benches[0].call("estimate", "'handle':{handles[0]}")) {
-    panic("a large estimate was refused on an idle server")
-  }
+  benches[0].check_accepted("estimate", "'handle':{handles[0]}")
 
   harness.stop_server(server)
 }
@@ -113,7 +95,7 @@ fn check_large_simulations() {
 
 fn check_newcomers() {
   (server, port) = start_small_server()
-  var readers = share_sum(port, 256, 1), fillers = fill_to_the_brim(port)
+  var readers = share_sum(port, 256, 1), fillers = fill.until_a_newcomer_is_refused(port)
   var admitted = List<Client>(), turned_away = List<Client>()
   for _ in 0..900 {
     var newcomer = Client.new(port)
@@ -133,9 +115,7 @@ fn check_newcomers() {
   }
 
   for edit reader in readers {
-    if not had_room(reader.client.call("estimate", "'handle':{reader.handle}")) {
-      panic("a small estimate was refused on a quiet server")
-    }
+    reader.client.check_accepted("estimate", "'handle':{reader.handle}")
   }
 
   harness.stop_server(server)
@@ -144,7 +124,7 @@ fn check_newcomers() {
 fn check_unread_estimates(benches: Int, is_full: Bool) {
   (server, port) = start_small_server()
   var readers = share_sum(port, 256, benches)
-  var fillers = if is_full { fill_to_the_brim(port) } else { List<Holder>() }
+  var fillers = if is_full { fill.until_a_newcomer_is_refused(port) } else { List<Holder>() }
   for edit reader in readers {
     reader.client.send_text(request(0, "estimate", "'handle':{reader.handle}").repeat(20))
   }

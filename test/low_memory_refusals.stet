@@ -1,23 +1,10 @@
-// Fills a server that has little memory. A simulated server has no limit to reach.
-import exec
+// Checks which calls are refused when memory is short, and that they work again once there's room.
+// A simulated server has no limit to reach.
+import ./fill
 import ./harness { Client, check_refused, reading, sum_of_readings }
 
 // An estimate with more sources than this is refused on a full server.
 const small_breakdown = 256
-
-// Derives quantities from `large` until one is refused, and returns their handles.
-fn fill_memory(edit client: Client, large: Int) -> List<Int> {
-  var handles = List<Int>()
-  loop {
-    reply = client.call("add", "'left':{large},'right':{large}")
-    handle = reply.at("result").at("handle").as_int() else {
-      check_refused(reply, "server_full")
-      return handles
-    }
-
-    handles.push(handle)
-  }
-}
 
 fn check_estimate(edit client: Client, handle: Int, sources: Int) {
   reply = client.call("estimate", "'handle':{handle}")
@@ -32,13 +19,13 @@ fn check_done(edit client: Client, op: Str, fields: Str) {
 }
 
 fn main() {
-  (server, port) = harness.start_server([exec.EnvVar { name: "STET_MEMORY", value: "64M" }])
+  (server, port) = harness.start_small_server()
   var client = Client.new(port), other = Client.new(port)
   small = sum_of_readings(edit other, small_breakdown)
   large = sum_of_readings(edit client, small_breakdown + 1)
   check_done(edit client, "publish", "'name':'early','handle':{large}")
 
-  filling = fill_memory(edit client, large)
+  filling = fill.from_one_bench(edit client, large)
   check_refused(client.call("power", "'handle':{large},'exponent':2"), "server_full")
   check_refused(client.call("publish", "'name':'late','handle':{large}"), "server_full")
   check_refused(client.call("estimate", "'handle':{large}"), "server_full")
