@@ -25,7 +25,6 @@
 - `exp` and `ln` need a plain number, and `sqrt` a unit whose exponents are all even. The root of zero is refused unless it has no sources.
 - A unit with `*` after `/` is refused as ambiguous.
 - Handle numbers aren't consecutive, and aren't used again until the server restarts.
-- Anyone who reaches the port may open or withdraw a name, or use up the room for names.
 - A published name outlives its publisher's connection, and has to be withdrawn before it's used again. Withdrawing it leaves open handles alone.
 
 ### Certificates
