@@ -73,7 +73,7 @@ The proofs are about keeping track of quantities and their sources. **The figure
 - **A handle minus itself is exactly zero, with zero uncertainty,** unless memory or a limit refuses it. An estimate reports those zeros in any unit that it accepts, even `degC`.
 - **Quantities of different kinds, such as a mass and a length, are never added or subtracted.** No other sum or difference is called incompatible. Working out the kind of a unit or a result is only tested.
 - **An `add`, `subtract`, `multiply` or `divide` of held handles is refused only** for its units, for a value or a contribution that isn't finite, or by memory or a limit. That other calls are accepted when they should be is only tested.
-- **A result has exactly its operands' sources,** and its value comes from the same formula that a simulation uses. A source's two contributions are added in a sum and subtracted in a difference, and the result is exactly 0 if it's under a trillionth of each. The same rule in products and quotients is only tested.
+- **A result has exactly its operands' sources,** and its value comes from the same formula that a simulation uses. A source's two contributions are added in a sum and subtracted in a difference, and what's left is made exactly 0 if it's under a trillionth of each. The same rule in products and quotients is only tested.
 - **A breakdown lists each source once,** with its label and `dof`, and the largest contribution first.
 - **A certificate has exactly the estimate's value and uncertainty,** and working it out can't touch anything that benches share. The formula for its `dof` gives infinity if every source with a finite one has canceled. Other cases of `dof` are only tested.
 - **A statement's rounding keeps to its rules.** `expanded` gets two significant digits, and never loses as much as one part in a billion or gains as much as 1 in its last digit. The value's size loses at most 0.499999 of that place, and gains less than 0.500001. Getting the digits from the float, the sign and writing the statement are only tested.

@@ -383,7 +383,7 @@ test "a result is reported in degC just if it rises with its readings when they'
   total = weighted_sum(terms, 0.0)
   rise = (weighted_sum(terms, 0.001).value - weighted_sum(terms, -0.001).value) / 0.002
 
-  // This can't measure the rise closely enough to judge the ends, which estimate.tests has.
+  // This can't measure the rise closely enough to judge the ends, which a test above has.
   if (rise - 1.0).abs() < 0.499999 {
     expect estimate.of(total, "degC").value.is_near(total.value - 273.15, 1e-9)
   } else if (rise - 1.0).abs() > 0.500001 {

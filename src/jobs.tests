@@ -230,7 +230,7 @@ test "a certificate that would be refused isn't simulated" {
   })
 }
 
-// This is README.md's first session, whose reply was recorded before there were certificates.
+// This reply was recorded before there were certificates.
 test "a seeded simulation with no coverage keeps its answer" {
   with_server(() => {
     reference = measure("a", 100.0, 0.00004, "g")

@@ -1,6 +1,6 @@
 // A connection's life: its own handles, its silences and a shutdown.
 import tasks
-import server/scenarios { checkpoint, send_sigterm, wait, write_bytes }
+import server/scenarios { checkpoint, send_sigterm, wait }
 import ./client { call, create, outcome, request, send, with_server }
 
 with scenarios

@@ -13,7 +13,7 @@ const constant_rounding_ratio = trace_ratio
 pub type Rounding {
   varies: List<Bool>,  // for each step, whether it has a source behind it
   estimate_weights: List<F64>,
-  pub readonly estimate_allowance: F64,
+  estimate_allowance: F64,
 }
 
 pub fn Rounding.new(trial: Trial) -> Rounding {

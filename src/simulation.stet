@@ -179,7 +179,7 @@ type Tally {
   low: F64 = 0.0,
   high: F64 = 0.0,
   allowance: F64 = 0.0,       // for rounding, in the mean and the standard deviation
-  // Neither of these counts a distance that rounding can explain.
+  // Neither of the next two counts a distance that rounding can explain.
   missed: Int = 0,            // how many fell outside a certificate's interval
   has_strayed: Bool = false,  // whether any differed from an exact estimate
 }

@@ -2,7 +2,7 @@
 // its tests in rounding.tests.
 import ./build { apply, combine, measure, with_steps }
 import ./handles { Handles }
-import ./steps { Distribution, Unary }
+import ./steps { Distribution }
 
 with Handles = handles.Counter.new()
 
